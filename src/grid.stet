@@ -1,0 +1,41 @@
+// The grid on which junctions lie. A lane can only join two neighbors.
+
+pub const columns = 9
+pub const rows = 5
+pub const junction_count = columns * rows
+
+// Junctions are numbered row by row, from the northwest corner.
+pub type Junction = Int where 0 <= it < junction_count
+
+pub type Direction = west | north | south | east
+
+pub table opposite(direction: Direction) -> Direction {
+  :west  => :east
+  :north => :south
+  :south => :north
+  :east  => :west
+}
+
+pub fn junctions() -> List<Junction> { List.filled_by(junction_count, at => Junction(at)) }
+
+pub fn column(at: Junction) -> Int { at % columns }
+
+pub fn row(at: Junction) -> Int { at / columns }
+
+// Returns none at the edge of the grid.
+pub fn neighbor(at: Junction, direction: Direction) -> Junction? {
+  match direction {
+    :west => if column(at) > 0 { at - 1 } else { none }
+    :east => if column(at) < columns - 1 { at + 1 } else { none }
+    :north => Junction.of(at - columns)
+    :south => Junction.of(at + columns)
+  }
+}
+
+expect neighbor(0, :east) == 1 and neighbor(0, :south) == 9
+expect neighbor(8, :east) is none and neighbor(9, :west) is none and neighbor(3, :north) is none
+
+test "a step can be retraced" {
+  (at, direction) = (each(junctions()), each(Direction.all))
+  if neighbor(at, direction) is some(next) { expect neighbor(next, opposite(direction)) == at }
+}

@@ -1,0 +1,124 @@
+// Shortest routes, and how much a turn adds to one. Callers say which legs are open.
+import ./grid { Junction, junction_count }
+
+// A lane's length in furlongs.
+pub type Length = Int where 1 <= it <= 3
+
+// One lane, taken in one direction.
+pub data Leg { from: Junction, to: Junction, length: Length }
+
+// How far each junction is from a goal, or none if no route is known.
+type Distances = [Size?; junction_count]
+
+// Whether `route` leads from `from` to `goal` by open legs alone.
+pub spec fn is_route(open: [Leg], route: [Leg], from: Junction, goal: Junction) -> Bool {
+  first = route.first() else return from == goal
+  open.has(first) and first.from == from and is_route(open, route[1..], first.to, goal)
+}
+
+pub spec fn length_of(route: [Leg]) -> Int { route.sum(leg => leg.length) }
+
+// Returns none if no route is open.
+pub fn shortest(open: [Leg], from: Junction, goal: Junction) -> List<Leg>? {
+  claim if result is some(found) { is_route(open, found, from, goal) }
+  claim every other: List<Leg> {
+    if is_route(open, other, from, goal) {
+      result is some(found) and length_of(found) <= length_of(other)
+    }
+  }
+
+  distances = distances_to(open, goal)
+  prove every other: List<Leg> {
+    if is_route(open, other, from, goal) {
+      distances[from] is some(least) and least <= length_of(other)
+    }
+  } by {
+    no_route_is_shorter(open, distances, other, from, goal)
+  }
+
+  if distances[from] is none { return none }
+  follow(open, distances, from, goal)
+}
+
+// The length of the shortest open route, or none if there isn't one.
+pub fn distance(open: [Leg], from: Junction, goal: Junction) -> Int? {
+  claim match shortest(open, from, goal) {
+    some(route) => result is some(total) and total == length_of(route)
+    none => result is none
+  }
+
+  route = try shortest(open, from, goal)
+  route.sum(leg => Int(leg.length))
+}
+
+// Whether starting along `leg` beats the distance that's recorded for its start.
+fn is_shortcut(distances: Distances, leg: Leg) -> Bool {
+  rest = distances[leg.to] else return false
+  known = distances[leg.from] else return true
+  leg.length + rest < known
+}
+
+// Whether starting along `leg` achieves the distance that's recorded for its start.
+fn leads_on(distances: Distances, leg: Leg) -> Bool {
+  rest = distances[leg.to] else return false
+  known = distances[leg.from] else return false
+  leg.length + rest <= known
+}
+
+spec fn are_achievable(open: [Leg], distances: Distances, goal: Junction) -> Bool {
+  every at in 0..junction_count {
+    at == goal
+      or distances[at] is none
+      or any leg in open { leg.from == at and leads_on(distances, leg) }
+  }
+}
+
+// The Bellman-Ford algorithm, which takes shortcuts until there are none left.
+fn distances_to(open: [Leg], goal: Junction) -> Distances {
+  claim result[goal] == 0 and are_achievable(open, result, goal)
+  claim every leg in open { not is_shortcut(result, leg) }
+
+  var distances: Distances = [none; junction_count]
+  distances[goal] = 0
+  while open.any(leg => is_shortcut(distances, leg)) {
+    invariant distances[goal] == 0 and are_achievable(open, distances, goal)
+
+    for leg in open {
+      invariant distances[goal] == 0 and are_achievable(open, distances, goal)
+
+      if is_shortcut(distances, leg) and distances[leg.to] is some(rest) {
+        distances[leg.from] = leg.length + rest
+      }
+    }
+  }
+
+  distances
+}
+
+fn follow(open: [Leg], distances: Distances, from: Junction, goal: Junction) -> List<Leg> {
+  proved require distances[from] is not none and are_achievable(open, distances, goal)
+  claim is_route(open, result, from, goal)
+  claim distances[from] is some(known) and length_of(result) <= known
+
+  if from == goal { return [] }
+  first = open.first_where(leg => leg.from == from and leads_on(distances, leg))
+    else panic("each distance came from a leg")
+  [first] + follow(open, distances, first.to, goal)
+}
+
+proof fn no_route_is_shorter(
+  open: [Leg],
+  distances: Distances,
+  route: [Leg],
+  from: Junction,
+  goal: Junction,
+) {
+  require distances[goal] == 0, every leg in open { not is_shortcut(distances, leg) }
+  claim if is_route(open, route, from, goal) {
+    distances[from] is some(least) and least <= length_of(route)
+  }
+
+  if route.first() is some(first) {
+    no_route_is_shorter(open, distances, route[1..], first.to, goal)
+  }
+}
