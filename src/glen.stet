@@ -1,0 +1,101 @@
+// The web of lanes, and the gates and flocks that close them.
+import random { Rng }
+import ./grid { Direction, Junction }
+import ./routes { Leg, Length }
+
+pub type Gate = open | shut
+
+pub data Lane { ends: (Junction, Junction), length: Length, gate: Gate? = none }
+
+// A flock fills the lane between two junctions, and is heading for `to`.
+pub data Flock { from: Junction, to: Junction }
+
+// Somewhere that a villager may ask to be taken.
+pub data Place { name: Text, at: Junction }
+
+pub data Glen {
+  lanes: List<Lane>,
+  loch: Junction,
+  places: List<Place> = [],
+  flocks: List<Flock> = [],
+}
+
+// Why the horse can't do as it was told.
+pub type Obstacle = no_lane | shut_gate | flock | no_gate
+
+pub fn Lane.joins(self, a: Junction, b: Junction) -> Bool { @ends == (a, b) or @ends == (b, a) }
+
+pub fn Lane.touches(self, at: Junction) -> Bool { @ends.0 == at or @ends.1 == at }
+
+// Whether `leg` runs along a lane that has no shut gate and no flock.
+pub spec fn Glen.is_passable(self, leg: Leg) -> Bool {
+  any lane in @lanes {
+    lane.joins(leg.from, leg.to)
+      and lane.length == leg.length
+      and lane.gate != some(:shut)
+      and every flock in @flocks { not lane.joins(flock.from, flock.to) }
+  }
+}
+
+fn Glen.obstacle_on(self, lane: Lane) -> Obstacle? {
+  if lane.gate == :shut { return :shut_gate }
+  if @flocks.any(flock => lane.joins(flock.from, flock.to)) { return :flock }
+  none
+}
+
+// The legs that a rider's route may use. No route goes by way of the loch.
+pub fn Glen.open_legs(self) -> List<Leg> {
+  claim every leg: Leg { result.has(leg) == (@is_passable(leg) and leg.to != @loch) }
+
+  var legs = List<Leg>()
+  for lane in @lanes {
+    if @obstacle_on(lane) is not none { continue }
+    (a, b) = lane.ends
+    if b != @loch { legs.push(Leg { from: a, to: b, length: lane.length }) }
+    if a != @loch { legs.push(Leg { from: b, to: a, length: lane.length }) }
+  }
+
+  legs
+}
+
+// The leg that the horse would take in this direction, which may end in the loch.
+pub fn Glen.leg_from(self, from: Junction, direction: Direction) -> Leg {
+  claim if succeeds { result.from == from and @is_passable(result) }
+
+  to = grid.neighbor(from, direction) else fail Obstacle.no_lane
+  lane = @lanes.first_where(lane => lane.joins(from, to)) else fail Obstacle.no_lane
+  if @obstacle_on(lane) is some(obstacle) { fail obstacle }
+  Leg { from, to, length: lane.length }
+}
+
+pub fn Glen.has_gate_beside(self, at: Junction) -> Bool {
+  @lanes.any(lane => lane.touches(at) and lane.gate is not none)
+}
+
+// Opens or shuts the gate beside this junction, and returns how it was left.
+pub fn Glen.swing_gate(edit self, at: Junction) -> Gate {
+  edit lane = @lanes.first_where(lane => lane.touches(at) and lane.gate is not none)
+    else fail Obstacle.no_gate
+  gate: Gate = if lane.gate == :open { :shut } else { :open }
+  lane.gate = gate
+  gate
+}
+
+// Sheep keep away from gates, from the water and from other flocks.
+pub fn Glen.suits_flock(self, lane: Lane) -> Bool {
+  lane.gate is none and not lane.touches(@loch) and @obstacle_on(lane) is none
+}
+
+// Each flock wanders into a lane ahead of it, or turns around if none suits it.
+pub fn Glen.move_flocks(edit self, edit rng: Rng) {
+  for index in 0..@flocks.size {
+    Flock { from, to } = @flocks[index]
+    ahead = @lanes.filter(lane => lane.touches(to) and @suits_flock(lane))
+    next = match rng.choice(ahead) {
+      some(lane) => if lane.ends.0 == to { lane.ends.1 } else { lane.ends.0 }
+      none => from
+    }
+
+    @flocks[index] = Flock { from: to, to: next }
+  }
+}
