@@ -22,6 +22,11 @@ pub fn column(at: Junction) -> Int { at % columns }
 
 pub fn row(at: Junction) -> Int { at / columns }
 
+// How far apart two junctions are on the grid, whatever lanes there may be.
+pub fn steps_between(a: Junction, b: Junction) -> Int {
+  (column(a) - column(b)).abs() + (row(a) - row(b)).abs()
+}
+
 // Returns none at the edge of the grid.
 pub fn neighbor(at: Junction, direction: Direction) -> Junction? {
   match direction {
@@ -32,6 +37,7 @@ pub fn neighbor(at: Junction, direction: Direction) -> Junction? {
   }
 }
 
+expect steps_between(2, 9) == 3
 expect neighbor(0, :east) == 1 and neighbor(0, :south) == 9
 expect neighbor(8, :east) is none and neighbor(9, :west) is none and neighbor(3, :north) is none
 

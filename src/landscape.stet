@@ -1,0 +1,83 @@
+// Lays out a random glen.
+import graph { UnionFind }
+import random { Rng }
+import ./glen { Flock, Glen, Lane, Place }
+import ./grid { Direction, Junction }
+import ./routes { Length }
+
+const place_names: List<Text> = ["Kirk", "Mill", "Inn", "Forge", "Manse", "Croft"]
+const lane_lengths: List<Length> = [1, 1, 1, 1, 2, 2, 3]
+const max_gates = 7
+const plain_loops = 10
+const slipways = 2
+const flock_count = 3
+
+pub fn generate(edit rng: Rng) -> Glen {
+  inland = grid.junctions().filter(at => neighbors(at).size == 4)
+  loch = rng.choice(inland) else panic("the grid has a middle")
+  var glen = Glen { lanes: [], loch }
+  add_dry_lanes(edit glen, edit rng)
+  for shore in rng.sample(neighbors(loch), slipways) {
+    glen.lanes.push(Lane { ends: (shore, loch), length: 1 })
+  }
+
+  add_places(edit glen, edit rng)
+  pastures = rng.sample(glen.lanes.filter(lane => glen.suits_flock(lane)), flock_count)
+  glen.flocks = pastures.map(lane => Flock { from: lane.ends.0, to: lane.ends.1 })
+  glen
+}
+
+fn neighbors(at: Junction) -> List<Junction> {
+  Direction.all.filter_map(direction => grid.neighbor(at, direction))
+}
+
+// A tree of lanes with no gates joins every dry junction, so shutting gates can't cut one off.
+// Gates go only on the lanes that are added to make loops.
+fn add_dry_lanes(edit glen: Glen, edit rng: Rng) {
+  var pairs = dry_pairs(glen.loch), joined = UnionFind.new(), gates = 0, loops = 0
+  rng.shuffle(edit pairs)
+  for (a, b) in pairs {
+    length = rng.choice(lane_lengths) else panic("there are lengths to choose from")
+    if joined.union(a, b) {
+      glen.lanes.push(Lane { ends: (a, b), length })
+    } else if gates < max_gates and not glen.has_gate_beside(a) and not glen.has_gate_beside(b) {
+      // A junction has one gate at most, so that a kick needs no aim. A gated lane is short, so
+      // that shutting it matters.
+      glen.lanes.push(Lane {
+        ends: (a, b),
+        length: 1,
+        gate: if gates % 3 == 0 { :shut } else { :open },
+      })
+
+      gates += 1
+    } else if loops < plain_loops {
+      glen.lanes.push(Lane { ends: (a, b), length })
+      loops += 1
+    }
+  }
+}
+
+// Each pair of neighboring junctions, apart from those with the loch.
+fn dry_pairs(loch: Junction) -> List<(Junction, Junction)> {
+  var pairs = List<(Junction, Junction)>()
+  for a in grid.junctions() {
+    for b in neighbors(a) {
+      if a < b and a != loch and b != loch { pairs.push((a, b)) }
+    }
+  }
+
+  pairs
+}
+
+// Each place goes as far as it can from the loch and the earlier places, to spread them out.
+fn add_places(edit glen: Glen, edit rng: Rng) {
+  var taken: List<Junction> = [glen.loch]
+  for name in place_names {
+    // Only a few sites are tried, or every glen would have a place in each corner.
+    sites = rng.sample(grid.junctions().filter(at => not taken.has(at)), 12)
+    at = sites.max_by(site => taken.map(other => grid.steps_between(site, other)).min() else 0)
+      else panic("there are more junctions than places")
+    taken.push(at)
+    glen.places.push(Place { name, at })
+  }
+}
