@@ -51,6 +51,35 @@ pub fn distance(open: [Leg], from: Junction, goal: Junction) -> Int? {
   route.sum(leg => Int(leg.length))
 }
 
+// How much longer the way to `goal` becomes by starting with `turn`. If no route is open, there's
+// nothing to add to.
+pub fn extra_distance(open: [Leg], turn: Leg, goal: Junction) -> Int {
+  require open.has(turn)
+  claim result == match (distance(open, turn.from, goal), distance(open, turn.to, goal)) {
+    (some(before), some(after)) => turn.length + after - before
+    else => 0
+  }
+
+  // No turn wins back trust.
+  claim result >= 0
+
+  before = distance(open, turn.from, goal) else return 0
+  after = distance(open, turn.to, goal) else return 0
+  prove shortest(open, turn.to, goal) is some(rest)
+    and is_route(open, [turn] + rest, turn.from, goal)
+  turn.length + after - before
+}
+
+// An honest horse is never doubted, whichever of several equally short routes it takes.
+pub proof fn best_routes_add_nothing(open: [Leg], route: [Leg], from: Junction, goal: Junction) {
+  require route.size > 0, is_route(open, route, from, goal)
+  require every other: List<Leg> {
+    if is_route(open, other, from, goal) { length_of(route) <= length_of(other) }
+  }
+
+  claim extra_distance(open, route[0], goal) == 0
+}
+
 // Whether starting along `leg` beats the distance that's recorded for its start.
 fn is_shortcut(distances: Distances, leg: Leg) -> Bool {
   rest = distances[leg.to] else return false

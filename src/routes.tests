@@ -19,3 +19,13 @@ expect distance(triangle(), 2, 2) == 0
 expect distance(triangle(), 0, 4) is none
 expect distance([], 0, 1) is none
 expect distance([Leg { from: 0, to: 1, length: 1 }], 1, 0) is none
+
+test "a turn adds only what it wastes" {
+  expect extra_distance(triangle(), Leg { from: 0, to: 1, length: 1 }, 3) == 0
+  expect extra_distance(triangle(), Leg { from: 0, to: 2, length: 3 }, 3) == 1
+  expect extra_distance(triangle(), Leg { from: 2, to: 3, length: 2 }, 0) == 4
+}
+
+test "a turn adds nothing if no route is open" {
+  expect extra_distance(triangle(), Leg { from: 0, to: 1, length: 1 }, 4) == 0
+}

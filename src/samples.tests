@@ -7,6 +7,7 @@
 //     Mill    │
 //             19 loch
 import ./glen { Glen, Lane, Place }
+import ./villager { Villager }
 
 pub fn kirk() -> Place { Place { name: "Kirk", at: 2 } }
 
@@ -27,4 +28,8 @@ pub fn small_glen() -> Glen {
     loch: 19,
     places: [kirk(), mill()],
   }
+}
+
+pub fn rider(name: Str, destination: Place, limit: Size) -> Villager {
+  Villager { name, destination, limit, status: :aboard }
 }
