@@ -1,0 +1,140 @@
+// One game, from dusk until dawn. Time only passes when the horse acts.
+import random { Rng }
+import ./glen { Glen }
+import ./grid { Direction, Junction }
+import ./landscape
+import ./newcomers
+import ./routes { Length }
+import ./villager { Villager }
+
+const minutes_till_dawn = 150
+const minutes_per_flock_move = 5
+
+// A gallop takes a minute for each furlong, and the others take one minute.
+pub type Action = gallop(Direction) | kick_gate | graze
+
+// A villager whose ride has ended stays on the roster for one action, so the player sees how it
+// went.
+pub type Night {
+  pub readonly glen: Glen,
+  pub readonly horse: Junction,
+  pub readonly villagers: List<Villager>,
+  pub readonly score: Size = 0,
+  pub readonly minute: Size = 0,
+  rng: Rng,
+}
+  // Nobody rides on once their limit is passed, and nobody mounts already suspicious.
+  claim every villager in @villagers { is_content(villager) }
+
+spec fn is_content(villager: Villager) -> Bool {
+  match villager.status {
+    :waiting(_) => villager.suspicion == 0
+    :aboard => villager.suspicion <= villager.limit
+    :gone(_) => true
+  }
+}
+
+// The same seed and the same actions give the same night.
+pub fn Night.new(seed: Int) -> Night {
+  claim result.score == 0
+
+  var rng = random.new(seed), villagers = List<Villager>()
+  glen = landscape.generate(edit rng)
+  for slot in 0..newcomers.slot_count {
+    villagers.push(newcomers.make(slot, glen, glen.loch, villagers, edit rng))
+  }
+
+  Night { horse: glen.loch, glen, villagers, rng }
+}
+
+pub fn Night.is_over(self) -> Bool { @minute >= minutes_till_dawn }
+
+// A lane that's begun before dawn may be finished after it.
+pub fn Night.minutes_left(self) -> Size { max(minutes_till_dawn - @minute, 0) }
+
+pub fn Night.minutes_till_flocks_move(self) -> Size {
+  minutes_per_flock_move - @minute % minutes_per_flock_move
+}
+
+// The villagers as they'd be after a gallop this way. Fails with whatever is in the way.
+pub fn Night.forecast(self, direction: Direction) -> List<Villager> {
+  claim if succeeds {
+    result.size == @villagers.size and every slot, villager in @villagers {
+      result[slot] == villager.after(@glen, @glen.leg_from(@horse, direction))
+    }
+  }
+
+  turn = @glen.leg_from(@horse, direction)
+  @villagers.map(villager => villager.after(@glen, turn))
+}
+
+// Fails with an Obstacle if the action can't be done.
+pub fn Night.act(edit self, action: Action) {
+  require not @is_over()
+  claim if fails { identical(self, old self) } else { @minute > old @minute }
+
+  // Standing still scores nothing, and changes no rider's mind.
+  claim if action is not :gallop(_) {
+    @score == old @score and turned_out(old @villagers, old @villagers, @villagers)
+  }
+
+  // A turn is judged by the lanes as the player saw them, before the flocks move.
+  claim if succeeds and action is :gallop(direction) {
+    turned_out(old @villagers, (old self).forecast(direction), @villagers)
+      and @horse == (old @glen).leg_from(old @horse, direction).to
+  }
+
+  claim if succeeds and action is :gallop(_) {
+    @score - old @score
+      == if @horse == old @glen.loch {
+        (old @villagers).count(villager => villager.status is :aboard)
+      } else {
+        0
+      }
+  }
+
+  were_gone = @villagers.map(villager => villager.status is :gone(_))
+  minutes = match action {
+    :gallop(direction) => @gallop(direction)
+    :kick_gate => {
+      _ = @glen.swing_gate(@horse)
+      1
+    }
+    :graze => 1
+  }
+
+  @pass_time(minutes)
+  @replace_villagers(were_gone)
+}
+
+// Whether everyone who was waiting or riding in `before` is as `expected` in `after`.
+spec fn turned_out(before: [Villager], expected: [Villager], after: [Villager]) -> Bool {
+  after.size == before.size and expected.size == before.size and every slot, villager in before {
+    villager.status is :gone(_) or after[slot] == expected[slot]
+  }
+}
+
+// Returns how far the horse went.
+fn Night.gallop(edit self, direction: Direction) -> Length {
+  turn = @glen.leg_from(@horse, direction)
+  riders = @villagers.count(villager => villager.status is :aboard)
+  @villagers = @forecast(direction)
+  @horse = turn.to
+  if @horse == @glen.loch { @score += riders }
+  turn.length
+}
+
+fn Night.pass_time(edit self, minutes: Size) {
+  for _ in 0..minutes {
+    @minute += 1
+    if @minute % minutes_per_flock_move == 0 { @glen.move_flocks(edit @rng) }
+  }
+}
+
+fn Night.replace_villagers(edit self, is_replaced: [Bool]) {
+  for slot in 0..@villagers.size {
+    if is_replaced[slot] {
+      @villagers[slot] = newcomers.make(slot, @glen, @horse, @villagers, edit @rng)
+    }
+  }
+}
