@@ -1,4 +1,5 @@
 import ./glen { Flock }
+import ./model
 import ./samples { kirk, mill, rider, small_glen }
 
 fn night_at(horse: Junction, take villagers: List<Villager>) -> Night {
@@ -73,5 +74,48 @@ test "a night starts in the loch, with five villagers waiting apart" (seed: u32)
   for villager in night.villagers {
     expect villager.status is :waiting(at) and at != night.horse and at != villager.destination.at
     expect night.villagers.count(other => other.status == villager.status) == 1
+  }
+}
+
+// Checks one action, which led from `before` to `after`, against the spec.
+fn check_action(before: Night, after: Night) {
+  has_moved = after.horse != before.horse
+  is_splash = has_moved and after.horse == before.glen.loch
+  minutes = if has_moved {
+    model.open_lane(before.glen, before.horse, after.horse)
+  } else {
+    some(1)
+  }
+
+  expect minutes == after.minute - before.minute
+
+  var ducked = 0
+  for slot, was in before.villagers {
+    now = after.villagers[slot]
+    if was.status is :waiting(at) { expect (now.status is :aboard) == (at == after.horse) }
+    if was.status is not :aboard { continue }
+    goal = was.destination.at
+    if not has_moved {
+      expect now == was
+    } else if is_splash {
+      expect now.status == :gone(:ducked)
+      ducked += 1
+    } else {
+      added = model.added_suspicion(before.glen, before.horse, after.horse, goal)
+      expect now.suspicion == was.suspicion + added
+      expect (now.status is :aboard) == (now.suspicion <= was.limit and after.horse != goal)
+    }
+  }
+
+  expect after.score == before.score + ducked
+}
+
+test "a whole night of random actions follows the plain model, and ends" (seed: u32) {
+  actions = Direction.all.map(direction => Action.gallop(direction)) + [:kick_gate, :graze]
+  var night = Night.new(seed), player = random.stream(seed, 1)
+  while not night.is_over() {
+    before = copy night
+    night.act(actions[player.below(actions.size)]) catch _ { continue }
+    check_action(before, night)
   }
 }
