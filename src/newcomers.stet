@@ -2,6 +2,7 @@
 import random { Rng }
 import ./glen { Glen }
 import ./grid { Junction }
+import ./routes { Leg }
 import ./villager { Villager }
 
 // Each slot on the roster has its own initial, which marks its villager on the map.
@@ -16,8 +17,9 @@ const names: List<List<Text>> = [
 // How many villagers are out at once.
 pub const slot_count = names.size
 
-const max_limit = 6
-const min_journey_steps = 4
+// A limit is one digit.
+const max_limit = 9
+const min_journey_steps = 3
 
 // The newcomer waits at a junction where there's nothing and nobody else.
 pub fn make(
@@ -29,19 +31,43 @@ pub fn make(
 ) -> Villager {
   claim result.status is :waiting(_) and result.suspicion == 0
 
-  free = grid.junctions().filter(at => at != horse and is_empty(glen, others, at))
+  free = grid.junctions().filter(at => at != horse and is_free(glen, others, at))
   start = rng.choice(free) else panic("there are more junctions than villagers")
-  distant = glen.places.filter(place => grid.steps_between(start, place.at) >= min_journey_steps)
+
+  // A ride is dull if it passes the loch anyway, and hopeless if it goes nowhere near. So aim for a
+  // middling detour, and set the limit close to it. A limit that falls short calls for a trick.
+  wanted = rng.between(2, 7)
+  destination = glen.places.min_by(
+    place => (
+      grid.steps_between(start, place.at) < min_journey_steps,
+      (shore_detour(glen, start, place.at) - wanted).abs(),
+    )
+  ) else panic("a glen has places")
+
   Villager {
     name: rng.choice(names[slot]) else panic("each slot has names"),
-    destination: rng.choice(distant) else rng.choice(glen.places) else panic("a glen has places"),
-    limit: rng.between(1, max_limit),
+    destination,
+    limit: (shore_detour(glen, start, destination.at) + rng.between(-2, 4)).clamp(1, max_limit),
     status: :waiting(start),
   }
 }
 
-fn is_empty(glen: Glen, villagers: [Villager], at: Junction) -> Bool {
+// How much longer a journey is by way of the loch's shore. The flocks will have moved on by then.
+fn shore_detour(glen: Glen, from: Junction, to: Junction) -> Int {
+  open = Glen { ..glen, flocks: [] }.open_legs()
+  shores = open.filter(leg => leg.from == glen.loch).map(leg => leg.to)
+  by_shore = shores.map(shore => furlongs(open, from, shore) + furlongs(open, shore, to)).min()
+    else panic("the loch has a shore")
+  by_shore - furlongs(open, from, to)
+}
+
+fn furlongs(open: [Leg], from: Junction, to: Junction) -> Int {
+  routes.distance(open, from, to) else panic("gates alone cut nowhere off")
+}
+
+fn is_free(glen: Glen, villagers: [Villager], at: Junction) -> Bool {
   at != glen.loch
+    and glen.lanes.any(lane => lane.touches(at))
     and glen.places.all(place => place.at != at)
     and villagers.all(villager => villager.status != :waiting(at))
 }

@@ -3,7 +3,7 @@
 //     0 ───── 1 ─gate─ 2 Kirk
 //     │       │        │
 //     │       │        2
-//     9 ───── 10 ───── 11
+//     9 ───── 10 ───── 11 ───── 12 ───── 13
 //     Mill    │
 //             19 loch
 import ./glen { Glen, Lane, Place }
@@ -24,6 +24,8 @@ pub fn small_glen() -> Glen {
       Lane { ends: (9, 10), length: 1 },
       Lane { ends: (10, 11), length: 1 },
       Lane { ends: (10, 19), length: 1 },
+      Lane { ends: (11, 12), length: 1 },
+      Lane { ends: (12, 13), length: 1 },
     ],
     loch: 19,
     places: [kirk(), mill()],

@@ -1,0 +1,18 @@
+import ./landscape
+import ./samples { small_glen }
+
+expect shore_detour(small_glen(), 11, 9) == 0
+expect shore_detour(small_glen(), 1, 2) == 2
+
+test "in any glen, many villagers can be ridden straight to the loch, and some can't" {
+  var rng = random.new(each(1..=30)), easy = 0
+  glen = landscape.generate(edit rng)
+  for _ in 0..100 {
+    villager = make(0, glen, glen.loch, [], edit rng)
+    :waiting(start) = villager.status else panic("a newcomer waits")
+    expect 1 <= villager.limit <= 9
+    if shore_detour(glen, start, villager.destination.at) <= villager.limit { easy += 1 }
+  }
+
+  expect 33 <= easy <= 95
+}
