@@ -16,6 +16,8 @@ pub data Villager {
   status: Status,
 }
 
+pub fn Villager.initial(self) -> Text { @name.first_bytes(1) }
+
 // This villager as they'd be once the horse had taken `turn`. Both the game and the forecast on the
 // screen come from here.
 pub fn Villager.after(self, glen: Glen, turn: Leg) -> Villager {

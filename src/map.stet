@@ -1,0 +1,135 @@
+// Draws the glen and everyone in it.
+import random
+import extra/tui { Frame, Style }
+import ./glen { Flock, Glen, Lane }
+import ./grid { Junction }
+import ./night { Night }
+import ./palette
+
+// The cells from one junction to the next.
+const column_step = 9
+const row_step = 3
+
+pub const height = (grid.rows - 1) * row_step + 1
+
+const loch_picture: List<Text> = [
+  " ~    ~  ~ ",
+  "  ~   ~    ~   ",
+  " ~  ~     ~  ~ ",
+  "   ~    ~   ~  ",
+  " ~  ~    ~ ",
+]
+
+pub fn draw(edit frame: Frame, night: Night) {
+  draw_fields(edit frame, night.glen)
+  draw_loch(edit frame, night.glen.loch, loch_picture)
+  for lane in night.glen.lanes { draw_lane(edit frame, night.glen, lane) }
+  for lane in night.glen.lanes { mark_lane(edit frame, lane) }
+  for flock in night.glen.flocks {
+    put_on_lane(edit frame, (flock.from, flock.to), flock_picture(flock), palette.strong)
+  }
+
+  for at in grid.junctions() {
+    (text, style) = junction_picture(night, at)
+    put_on_junction(edit frame, at, text, style)
+  }
+}
+
+fn junction_picture(night: Night, at: Junction) -> (Text, Style) {
+  if at == night.horse { return (horse_picture(night), palette.horse) }
+  if at == night.glen.loch { return ("Loch", palette.water) }
+  for place in night.glen.places {
+    if place.at == at { return (place.name, palette.strong) }
+  }
+
+  for slot, villager in night.villagers {
+    if villager.status == :waiting(at) { return ("({villager.initial()})", palette.villager(slot)) }
+  }
+
+  ("•", palette.plain)
+}
+
+fn position(at: Junction) -> (Int, Int) {
+  (2 + grid.column(at) * column_step, grid.row(at) * row_step)
+}
+
+// Scatters trees and tufts. Their seed is the loch's position, so they stay where they are.
+fn draw_fields(edit frame: Frame, glen: Glen) {
+  var rng = random.new(glen.loch)
+  for corner in grid.junctions() {
+    if grid.neighbor(corner, :east) is none or rng.chance(0.4) { continue }
+    (x, y) = position(corner)
+    plant = if rng.chance(0.5) { "♣" } else { ",," }
+    frame.put(x + rng.between(3, 5), y + rng.between(1, 2), plant, palette.heather)
+  }
+}
+
+fn draw_loch(edit frame: Frame, loch: Junction, picture: [Text]) {
+  (x, y) = position(loch)
+  for row, line in picture {
+    put_centered(edit frame, x, y - picture.size / 2 + row, line, palette.water)
+  }
+}
+
+fn draw_lane(edit frame: Frame, glen: Glen, lane: Lane) {
+  if lane.touches(glen.loch) {
+    draw_line(edit frame, lane.ends, "═", "║", palette.water)
+  } else {
+    draw_line(edit frame, lane.ends, "─", "│", palette.faint)
+  }
+}
+
+fn draw_line(edit frame: Frame, ends: (Junction, Junction), across: Str, down: Str, style: Style) {
+  (x, y) = position(min(ends.0, ends.1))
+  if runs_across(ends) {
+    frame.put(x + 1, y, across.repeat(column_step - 1), style)
+  } else {
+    for row in 1..row_step { frame.put(x, y + row, down, style) }
+  }
+}
+
+// A gated lane is always one furlong, so a gate never hides a length.
+fn mark_lane(edit frame: Frame, lane: Lane) {
+  match lane.gate {
+    some(:open) => put_on_lane(edit frame, lane.ends, "[ ]", palette.caution)
+    some(:shut) => put_on_lane(edit frame, lane.ends, "[X]", palette.danger)
+    none if lane.length > 1 => put_on_lane(edit frame, lane.ends, "{lane.length}", palette.plain)
+    none => {}
+  }
+}
+
+fn flock_picture(flock: Flock) -> Str {
+  match (runs_across((flock.from, flock.to)), flock.from < flock.to) {
+    (true, true) => "baa→"
+    (true, false) => "←baa"
+    (false, true) => "baa↓"
+    (false, false) => "baa↑"
+  }
+}
+
+// A kelpie's back grows longer to fit its riders.
+fn horse_picture(night: Night) -> Text {
+  riders = night.villagers.filter(villager => villager.status is :aboard)
+  body = "♞" + riders.map(rider => rider.initial()).join("")
+  if riders.size <= 2 { " {body} " } else { body }
+}
+
+fn runs_across(ends: (Junction, Junction)) -> Bool { grid.row(ends.0) == grid.row(ends.1) }
+
+fn put_on_lane(edit frame: Frame, ends: (Junction, Junction), text: Str, style: Style) {
+  (x, y) = position(min(ends.0, ends.1))
+  if runs_across(ends) {
+    put_centered(edit frame, x + column_step / 2, y, text, style)
+  } else {
+    put_centered(edit frame, x, y + 1, text, style)
+  }
+}
+
+fn put_on_junction(edit frame: Frame, at: Junction, text: Str, style: Style) {
+  (x, y) = position(at)
+  put_centered(edit frame, x, y, text, style)
+}
+
+fn put_centered(edit frame: Frame, x: Int, y: Int, text: Str, style: Style) {
+  frame.put(x - (text.char_count() - 1) / 2, y, text, style)
+}
