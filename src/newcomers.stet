@@ -21,6 +21,9 @@ pub const slot_count = names.size
 const max_limit = 9
 const min_journey_steps = 3
 
+// Once this many are bound for one place, a newcomer prefers another.
+const full_party = 2
+
 // The newcomer waits at a junction where there's nothing and nobody else.
 pub fn make(
   slot: Size,
@@ -37,12 +40,11 @@ pub fn make(
   // A ride is dull if it passes the loch anyway, and hopeless if it goes nowhere near. So aim for a
   // middling detour, and set the limit close to it. A limit that falls short calls for a trick.
   wanted = rng.between(2, 7)
-  destination = glen.places.min_by(
-    place => (
-      grid.steps_between(start, place.at) < min_journey_steps,
-      (shore_detour(glen, start, place.at) - wanted).abs(),
-    )
-  ) else panic("a glen has places")
+  destination = glen.places.min_by(place => {
+    is_near = grid.steps_between(start, place.at) < min_journey_steps
+    is_popular = others.count(other => other.destination == place) >= full_party
+    (is_near, is_popular, (shore_detour(glen, start, place.at) - wanted).abs())
+  }) else panic("a glen has places")
 
   Villager {
     name: rng.choice(names[slot]) else panic("each slot has names"),

@@ -16,3 +16,10 @@ test "in any glen, many villagers can be ridden straight to the loch, and some c
 
   expect 33 <= easy <= 95
 }
+
+test "a newcomer avoids a place that two others are bound for" {
+  var rng = random.new(each(1..=30))
+  glen = landscape.generate(edit rng)
+  first = make(0, glen, glen.loch, [], edit rng)
+  expect make(2, glen, glen.loch, [first, first], edit rng).destination != first.destination
+}
