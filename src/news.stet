@@ -1,0 +1,73 @@
+// Puts what has just happened into words.
+import ./glen { Obstacle }
+import ./night { Action, Night }
+import ./villager { Parting, Villager }
+
+pub const dusk = "You rise from the loch, shake the weed from your mane, and try to look ordinary."
+
+pub table of_obstacle(obstacle: Obstacle) -> Str {
+  :no_lane   => "There's no lane that way."
+  :shut_gate => "That gate is shut. Space kicks it open."
+  :flock     => "That lane is full of sheep. Go round, or graze till they pass."
+  :no_gate   => "There's no gate here to kick."
+}
+
+pub fn of_action(action: Action, before: Night, after: Night) -> Text {
+  match action {
+    :gallop(_) => of_gallop(before, after)
+    :kick_gate => "The gate swings. It must have been the wind."
+    :graze => "You eat some grass, as any horse would. It's revolting."
+  }
+}
+
+fn of_gallop(before: Night, after: Night) -> Text {
+  var sentences = List<Text>()
+  for parting in Parting.all {
+    leavers = after.villagers.filter(villager => villager.status == :gone(parting))
+    if not leavers.is_empty() { sentences.push(of_parting(parting, names_of(leavers))) }
+  }
+
+  for slot, rider in after.villagers {
+    if rider.status is :aboard and before.villagers[slot].status is :waiting(_) {
+      sentences.push("{rider.name} climbs up: \"To the {rider.destination.name}!\"")
+    }
+  }
+
+  // Grumbles only fill a silence, so that the news fits on two lines.
+  if sentences.is_empty() { grumble(before, after) } else { sentences.join(" ") }
+}
+
+fn of_parting(parting: Parting, names: Str) -> Text {
+  match parting {
+    :delivered => "{names} arrived bone dry. Bah."
+    :hopped_off => "{names} smelled pondweed and hopped off."
+    :ducked => "SPLASH! In went {names}, boots and all."
+  }
+}
+
+// The rider who is nearest their limit speaks, of those who doubted the turn.
+fn grumble(before: Night, after: Night) -> Text {
+  var doubters = List<Villager>()
+  for slot, rider in after.villagers {
+    if rider.suspicion > before.villagers[slot].suspicion { doubters.push(rider) }
+  }
+
+  speaker = doubters.min_by(rider => rider.limit - rider.suspicion) else return ""
+  place = speaker.destination.name
+  remark = match speaker.limit - speaker.suspicion {
+    0 => "One more wrong turn and I'm walking."
+    1 => "Why is this horse's mane so wet?"
+    2..=3 => "This is never the road to the {place}."
+    else => "It's a bonny way round to the {place}, I suppose."
+  }
+
+  "{speaker.name}: \"{remark}\""
+}
+
+fn names_of(villagers: [Villager]) -> Text {
+  require not villagers.is_empty()
+
+  names = villagers.map(villager => villager.name)
+  last = names.size - 1
+  if last == 0 { names[0] } else { "{names[..last].join(", ")} and {names[last]}" }
+}
