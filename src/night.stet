@@ -56,6 +56,15 @@ pub fn Night.minutes_till_flocks_move(self) -> Size {
   minutes_per_flock_move - @minute % minutes_per_flock_move
 }
 
+// Returns none for a villager whose ride has ended.
+pub fn Night.whereabouts(self, villager: Villager) -> Junction? {
+  match villager.status {
+    :waiting(at) => at
+    :aboard => @horse
+    :gone(_) => none
+  }
+}
+
 // The villagers as they'd be after a gallop this way. Fails with whatever is in the way.
 pub fn Night.forecast(self, direction: Direction) -> List<Villager> {
   claim if succeeds {

@@ -5,6 +5,7 @@ import ./app { App }
 import ./map
 import ./night { Action }
 import ./palette
+import ./roster
 
 const action_keys: List<(Action, List<Key>)> = [
   (:gallop(:west), [:left, :char('a'), :char('h')]),
@@ -33,6 +34,8 @@ fn take_actions(edit app: App) {
 fn board(app: App) {
   heading(app)
   ui.canvas(height: :fixed(map.height), (edit frame) => map.draw(edit frame, app.night))
+  ui.label("")
+  roster.show(app.night)
   ui.column(height: :fixed(2), () => ui.text(app.news))
   ui.label("←↑↓→ gallop   Space kick gate   g graze   q quit", style: palette.faint)
 }
