@@ -9,9 +9,18 @@ pub type App {
   pub readonly number: NightNumber,
   pub readonly night: Night,
   pub readonly news: Text = news.dusk,
+
+  // The slot of the villager whose route the map shows.
+  pub readonly traced: Size? = none,
 }
 
 pub fn App.new(number: NightNumber) -> App { App { number, night: Night.new(number) } }
+
+// Steps through the roster, and then to nobody.
+pub fn App.trace_next(edit self) {
+  next = if @traced is some(slot) { slot + 1 } else { 0 }
+  @traced = if next < @night.villagers.size { next } else { none }
+}
 
 pub fn App.act(edit self, action: Action) {
   require not @night.is_over()

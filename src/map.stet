@@ -5,6 +5,7 @@ import ./glen { Flock, Glen, Lane }
 import ./grid { Junction }
 import ./night { Night }
 import ./palette
+import ./routes
 
 // The cells from one junction to the next.
 const column_step = 9
@@ -20,10 +21,12 @@ const loch_picture: List<Text> = [
   " ~  ~    ~ ",
 ]
 
-pub fn draw(edit frame: Frame, night: Night) {
+// `traced` is the slot of the villager whose route is to be shown.
+pub fn draw(edit frame: Frame, night: Night, traced: Size? = none) {
   draw_fields(edit frame, night.glen)
   draw_loch(edit frame, night.glen.loch, loch_picture)
   for lane in night.glen.lanes { draw_lane(edit frame, night.glen, lane) }
+  if traced is some(slot) { draw_route(edit frame, night, slot) }
   for lane in night.glen.lanes { mark_lane(edit frame, lane) }
   for flock in night.glen.flocks {
     put_on_lane(edit frame, (flock.from, flock.to), flock_picture(flock), palette.strong)
@@ -76,6 +79,15 @@ fn draw_lane(edit frame: Frame, glen: Glen, lane: Lane) {
     draw_line(edit frame, lane.ends, "═", "║", palette.water)
   } else {
     draw_line(edit frame, lane.ends, "─", "│", palette.faint)
+  }
+}
+
+fn draw_route(edit frame: Frame, night: Night, slot: Size) {
+  villager = night.villagers[slot]
+  from = night.whereabouts(villager) else return
+  route = routes.shortest(night.glen.open_legs(), from, villager.destination.at) else return
+  for leg in route {
+    draw_line(edit frame, (leg.from, leg.to), "━", "┃", palette.villager(slot))
   }
 }
 

@@ -20,6 +20,7 @@ const action_keys: List<(Action, List<Key>)> = [
 pub fn show(edit app: App) {
   ui.column(padding: (1, 0), () => board(app))
   if not app.night.is_over() { take_actions(edit app) }
+  if ui.is_pressed(:tab) { app.trace_next() }
   if ui.is_pressed(:char('q')) { ui.quit() }
 }
 
@@ -33,11 +34,11 @@ fn take_actions(edit app: App) {
 
 fn board(app: App) {
   heading(app)
-  ui.canvas(height: :fixed(map.height), (edit frame) => map.draw(edit frame, app.night))
+  ui.canvas(height: :fixed(map.height), (edit frame) => map.draw(edit frame, app.night, app.traced))
   ui.label("")
   roster.show(app.night)
   ui.column(height: :fixed(2), () => ui.text(app.news))
-  ui.label("←↑↓→ gallop   Space kick gate   g graze   q quit", style: palette.faint)
+  ui.label("←↑↓→ gallop   Space kick gate   g graze   Tab routes   q quit", style: palette.faint)
 }
 
 fn heading(app: App) {

@@ -38,3 +38,9 @@ test "the news says why a key did nothing" {
 test "nothing moves after dawn" {
   expect screen_after("g".repeat(150) + "ad") == screen_after("g".repeat(150))
 }
+
+test "Tab shows the route that each villager expects, and then none" {
+  expect not screen_after("").contains("━")
+  expect screen_after("\t\t\t").contains("•━━━━━━Forge━━━━━━•━━━2━━━━•━━━━━━━━•━━[ ]━━Kirk─")
+  expect screen_after("\t".repeat(6)) == screen_after("")
+}
