@@ -12,6 +12,7 @@ pub type App {
 
   // The slot of the villager whose route the map shows.
   pub readonly traced: Size? = none,
+  pub shows_help: Bool = false,
 }
 
 pub fn App.new(number: NightNumber) -> App { App { number, night: Night.new(number) } }

@@ -48,7 +48,7 @@ test "it says so if there's no terminal" {
 test "--night chooses the night" {
   run_as_written()
   Env.arguments = ["--night", "1"]
-  Stdin.after(1s, "a")
+  Stdin.after(1s, "\ra")
   Stdin.after(2s, "q")
   expect main() == 0 and last_screen().contains("Chrissie climbs up")
 }

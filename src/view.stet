@@ -2,10 +2,16 @@
 import extra/term_ui as ui
 import extra/tui { Key }
 import ./app { App }
+import ./help
 import ./map
 import ./night { Action }
 import ./palette
 import ./roster
+
+const page_columns = 80
+const page_rows = 24
+
+const closing_keys: List<Key> = [:enter, :escape, :char(' '), :char('?')]
 
 const action_keys: List<(Action, List<Key>)> = [
   (:gallop(:west), [:left, :char('a'), :char('h')]),
@@ -13,15 +19,41 @@ const action_keys: List<(Action, List<Key>)> = [
   (:gallop(:south), [:down, :char('s'), :char('j')]),
   (:gallop(:east), [:right, :char('d'), :char('l')]),
   (:kick_gate, [:char(' ')]),
-  (:graze, [:char('g'), :char('.')]),
+  (:graze, [:char('g')]),
 ]
 
 // This runs again after every key or timer, so change the state only inside a handler.
 pub fn show(edit app: App) {
+  ui.with_size((columns, rows) => {
+    if columns < page_columns or rows < page_rows {
+      ui.text(
+        "This horse needs a terminal of {page_columns} by {page_rows}. Enlarge it, or press q."
+      )
+    } else {
+      margins = (Size((columns - page_columns) / 2), Size((rows - page_rows) / 2))
+      ui.column(padding: margins, () => if app.shows_help {
+        help_page(edit app)
+      } else {
+        game_page(edit app)
+      })
+    }
+  })
+
+  if ui.is_pressed(:char('q')) { ui.quit() }
+}
+
+fn help_page(edit app: App) {
+  help.show()
+  for key in closing_keys {
+    if ui.is_pressed(key) { app.shows_help = false }
+  }
+}
+
+fn game_page(edit app: App) {
   ui.column(padding: (1, 0), () => board(app))
   if not app.night.is_over() { take_actions(edit app) }
   if ui.is_pressed(:tab) { app.trace_next() }
-  if ui.is_pressed(:char('q')) { ui.quit() }
+  if ui.is_pressed(:char('?')) { app.shows_help = true }
 }
 
 fn take_actions(edit app: App) {
@@ -38,7 +70,10 @@ fn board(app: App) {
   ui.label("")
   roster.show(app.night)
   ui.column(height: :fixed(2), () => ui.text(app.news))
-  ui.label("←↑↓→ gallop   Space kick gate   g graze   Tab routes   q quit", style: palette.faint)
+  ui.label(
+    "←↑↓→ gallop   Space kick gate   g graze   Tab routes   ? help   q quit",
+    style: palette.faint,
+  )
 }
 
 fn heading(app: App) {

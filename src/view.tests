@@ -44,3 +44,24 @@ test "Tab shows the route that each villager expects, and then none" {
   expect screen_after("\t\t\t").contains("•━━━━━━Forge━━━━━━•━━━2━━━━•━━━━━━━━•━━[ ]━━Kirk─")
   expect screen_after("\t".repeat(6)) == screen_after("")
 }
+
+test "the help fits on the screen, and the game waits behind it" {
+  expect screen_after("?").contains("Press Enter") and not screen_after("?").contains("…")
+  expect screen_after("a?dg" + each("\r", " ", "?")) == screen_after("a")
+}
+
+test "the game waits while the terminal is too small to show it" {
+  var app = App.new(1), session = ui.Session.new(each((79, 24), (80, 23)))
+  session.send_keys("ad")
+  expect render(edit session, edit app).contains("80 by 24")
+  session.resize((80, 24))
+  expect render(edit session, edit app) == screen_after("")
+}
+
+test "q quits on a screen of any size" (columns: u8, rows: u8, shows_help: Bool) {
+  var app = App.new(1), session = ui.Session.new((Int(columns), Int(rows)))
+  app.shows_help = shows_help
+  session.send_keys("q")
+  _ = render(edit session, edit app)
+  expect session.has_quit()
+}

@@ -1,0 +1,70 @@
+// The opening page, which explains the game.
+import extra/term_ui as ui
+import extra/tui { Style }
+import ./palette
+
+const horse_picture: List<Text> = [
+  `      /\ /\`,
+  `     /  "  \))`,
+  `    /  o    \)))`,
+  `   /         \)))`,
+  `  /    _,     \)))`,
+  ` (o _-'  \     \))`,
+  `  '-'    |      \`,
+]
+
+const story: List<Text> = [
+  "You are a kelpie. Collect villagers, and get as many as you can into the loch before dawn. Each rider aboard at a splash scores one.",
+  "A turn raises a rider's suspicion by the distance that it adds to their shortest open route. Once it's past their limit, they hop off at the next junction. But nobody blames a horse for going round a shut gate or a flock, and from the shore it's too late to jump.",
+]
+
+pub fn show() {
+  ui.column(width: :fixed(80), gap: 1, padding: (2, 1), () => {
+    ui.row(gap: 2, () => {
+      ui.column(width: :fixed(20), () => portrait())
+      ui.column(width: :fill, gap: 1, () => {
+        ui.label("A Perfectly Ordinary Horse", style: palette.splash)
+        for paragraph in story { ui.text(paragraph) }
+      })
+    })
+
+    ui.row(() => {
+      ui.column(width: :fixed(36), () => symbols())
+      ui.column(width: :fill, () => keys())
+    })
+
+    ui.label("Time only passes when you act. Press Enter to trot out.", style: palette.strong)
+  })
+}
+
+fn portrait() {
+  for line in horse_picture { ui.label(line) }
+  ui.label(" ~  ~ ~~~~~~~~~~~ ~ ", style: palette.water)
+  ui.label("   ~    ~   ~    ~  ", style: palette.water)
+}
+
+fn symbols() {
+  entry(" ♞A ", palette.horse, "you, with Ailsa aboard")
+  entry("(B)", palette.villager(1), "Blair, waiting for a ride")
+  entry("─2─", palette.plain, "a lane's length, if not 1")
+  entry("[ ]", palette.caution, "an open gate")
+  entry("[X]", palette.danger, "a shut gate")
+  entry("baa→", palette.strong, "a flock, filling a lane")
+  entry("═══", palette.water, "a way into the loch")
+}
+
+fn keys() {
+  entry("←↑↓→", palette.strong, "gallop (or wasd, or hjkl)")
+  entry("Space", palette.strong, "kick the gate beside you")
+  entry("g", palette.strong, "graze for a minute")
+  entry("Tab", palette.strong, "show each villager's route")
+  entry("?", palette.strong, "show this page")
+  entry("q", palette.strong, "quit")
+}
+
+fn entry(symbol: Str, style: Style, meaning: Str) {
+  ui.row(() => {
+    ui.row(width: :fixed(7), () => ui.label(symbol, style: style))
+    ui.label(meaning)
+  })
+}
