@@ -15,7 +15,14 @@ pub type App {
   pub shows_help: Bool = false,
 }
 
+// These are short enough to pass on to a friend.
+pub fn random_night() -> NightNumber { NightNumber(Random.below(100_000)) }
+
 pub fn App.new(number: NightNumber) -> App { App { number, night: Night.new(number) } }
+
+pub fn App.summary(self) -> Text {
+  "Night {@number}: you ducked {@night.score.with_noun("villager", "villagers")}."
+}
 
 // Steps through the roster, and then to nobody.
 pub fn App.trace_next(edit self) {

@@ -6,7 +6,7 @@ import io
 import screen_io { ScreenIo }
 import terminal
 import extra/term_ui as ui
-import ./app { App, NightNumber }
+import ./app { App, NightNumber, random_night }
 import ./view
 
 // A Perfectly Ordinary Horse: give villagers rides as a kelpie, and duck them in the loch.
@@ -15,9 +15,6 @@ data Options {
 }
 
 Options is cli.Cli { night as "--night N" }
-
-// A random night's number is short enough to pass on to a friend.
-const random_nights = 100_000
 
 // How long the program has to finish after a signal such as SIGTERM.
 const time_to_stop = 5s
@@ -38,13 +35,13 @@ fn run_on_screen(edit app: App) -> ui.Ending {
 
 fn main() -> u8 {
   options = cli.read<Options>("horse") catch e { return cli.report(e) }
-  var app = App.new(options.night else NightNumber(Random.below(random_nights)))
+  var app = App.new(options.night else random_night())
   app.shows_help = true
   ending = run_on_screen(edit app) catch e {
     return io.report(1, "horse: can't use the terminal: {e}")
   }
 
-  // Save the user's work however it ended, but act on what they chose only after a quit.
+  if ending is :quit { Console.print(app.summary()) }
   match ending {
     :quit => 0
     :interrupted => 130  // as a shell reports Ctrl-C

@@ -51,6 +51,7 @@ test "--night chooses the night" {
   Stdin.after(1s, "\ra")
   Stdin.after(2s, "q")
   expect main() == 0 and last_screen().contains("Chrissie climbs up")
+  expect Stdout.out.ends_with("Night 1: you ducked 0 villagers.\n")
 }
 
 test "a night's number has to be in range" {

@@ -12,6 +12,16 @@ pub table of_obstacle(obstacle: Obstacle) -> Str {
   :no_gate   => "There's no gate here to kick."
 }
 
+// What the village makes of a night's score.
+pub table verdict(score: Size) -> Str {
+  0       => "A perfectly ordinary horse, to your lasting shame."
+  1..=4   => "There's some talk of damp stockings."
+  5..=9   => "Every washing line in the glen is full."
+  10..=14 => "The minister is writing a sermon about you."
+  15..=19 => "There will be ballads, with a chorus of sneezes."
+  else    => "They're naming the loch after you."
+}
+
 pub fn of_action(action: Action, before: Night, after: Night) -> Text {
   match action {
     :gallop(_) => of_gallop(before, after)

@@ -1,9 +1,10 @@
 // What the screen shows, and what each key does.
 import extra/term_ui as ui
 import extra/tui { Key }
-import ./app { App }
+import ./app { App, random_night }
 import ./help
 import ./map
+import ./news
 import ./night { Action }
 import ./palette
 import ./roster
@@ -51,9 +52,21 @@ fn help_page(edit app: App) {
 
 fn game_page(edit app: App) {
   ui.column(padding: (1, 0), () => board(app))
-  if not app.night.is_over() { take_actions(edit app) }
+  if app.night.is_over() { dawn_dialog(edit app) } else { take_actions(edit app) }
   if ui.is_pressed(:tab) { app.trace_next() }
   if ui.is_pressed(:char('?')) { app.shows_help = true }
+}
+
+// No key that's used in play closes this, so one that's held down can't skip the score.
+fn dawn_dialog(edit app: App) {
+  ui.dialog("dawn", "The cock crows", width: :fixed(58), gap: 1, () => {
+    ui.label(app.summary(), style: palette.splash, align: :center)
+    ui.label(news.verdict(app.night.score), align: :center)
+    ui.label("n new night   r same night again   q quit", style: palette.faint, align: :center)
+    if ui.is_pressed(:char('n')) { app = App.new(random_night()) }
+    if ui.is_pressed(:char('r')) { app = App.new(app.number) }
+    if ui.is_pressed(:char('q')) { ui.quit() }
+  })
 }
 
 fn take_actions(edit app: App) {

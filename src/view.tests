@@ -39,6 +39,18 @@ test "nothing moves after dawn" {
   expect screen_after("g".repeat(150) + "ad") == screen_after("g".repeat(150))
 }
 
+test "dawn brings the score, and r plays the same night again" {
+  whole_night = "ad" + "g".repeat(148)
+  expect screen_after(whole_night).contains("Night 1: you ducked 1 villager.")
+  expect screen_after(whole_night).contains("damp stockings")
+  expect screen_after(whole_night + "r") == screen_after("")
+  expect screen_after(whole_night + "n").contains("Ducked 0   Sheep move in 5   Dawn in 150 min")
+}
+
+test "a night can't be thrown away by a stray key" {
+  expect screen_after("ad" + each("n", "r")) == screen_after("ad")
+}
+
 test "Tab shows the route that each villager expects, and then none" {
   expect not screen_after("").contains("━")
   expect screen_after("\t\t\t").contains("•━━━━━━Forge━━━━━━•━━━2━━━━•━━━━━━━━•━━[ ]━━Kirk─")

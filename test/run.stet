@@ -1,6 +1,5 @@
 // Types into the built program, PROGRAM, on a terminal of its own, and checks what it draws.
-//
-// Keep this to starting, a key or two and quitting. Test whole screens with a ui.Session.
+// It grazes through a whole night, and quits at dawn.
 import exec
 import net
 import settings
@@ -33,6 +32,8 @@ fn main() {
   wait_for(terminal, edit screen, "Dawn in 150 min")
   terminal.add("g".bytes)
   wait_for(terminal, edit screen, "Dawn in 149 min")
+  terminal.add("g".repeat(149).bytes)
+  wait_for(terminal, edit screen, "you ducked 0 villagers")
   terminal.add("q".bytes)
 
   // Read to the end, since it can't end while the terminal's buffer is full.
