@@ -13,6 +13,9 @@ pub type App {
   // The slot of the villager whose route the map shows.
   pub readonly traced: Size? = none,
   pub shows_help: Bool = false,
+
+  // How many frames of a splash have been shown, while it lasts.
+  pub readonly spray_age: Size? = none,
 }
 
 // These are short enough to pass on to a friend.
@@ -40,4 +43,12 @@ pub fn App.act(edit self, action: Action) {
   }
 
   @news = news.of_action(action, before, @night)
+  @spray_age = if @night.score > before.score { 0 } else { none }
+}
+
+// More riders make a bigger splash.
+pub fn App.spread_spray(edit self) {
+  age = @spray_age else return
+  ducked = @night.villagers.count(villager => villager.status == :gone(:ducked))
+  @spray_age = if age < 2 + 2 * ducked { age + 1 } else { none }
 }

@@ -1,4 +1,5 @@
 // Draws the glen and everyone in it.
+import math { tau }
 import random
 import extra/tui { Frame, Style }
 import ./glen { Flock, Glen, Lane }
@@ -37,6 +38,21 @@ pub fn draw(edit frame: Frame, night: Night, traced: Size? = none) {
     put_on_junction(edit frame, at, text, style)
   }
 }
+
+// A ring of spray around the loch, which spreads as `age` grows.
+pub fn draw_spray(edit frame: Frame, loch: Junction, age: Size) {
+  (x, y) = position(loch)
+  drops = 10 + 4 * age
+  radius = 1.0 + 0.6 * F64(age)
+  for drop in 0..drops {
+    angle = tau * F64(drop) / F64(drops)
+    across = nearest_cell(radius * angle.cos() * F64(column_step / row_step))
+    down = nearest_cell(radius * angle.sin())
+    frame.put(x + across, y + down, ["o", "°", "*"][(drop + age) % 3], palette.splash)
+  }
+}
+
+fn nearest_cell(offset: F64) -> Int { offset.round().to_int() else panic("the spray is small") }
 
 fn junction_picture(night: Night, at: Junction) -> (Text, Style) {
   if at == night.horse { return (horse_picture(night), palette.horse) }

@@ -11,6 +11,7 @@ import ./roster
 
 const page_columns = 80
 const page_rows = 24
+const spray_frame_time = 90ms
 
 const closing_keys: List<Key> = [:enter, :escape, :char(' '), :char('?')]
 
@@ -53,6 +54,7 @@ fn help_page(edit app: App) {
 fn game_page(edit app: App) {
   ui.column(padding: (1, 0), () => board(app))
   if app.night.is_over() { dawn_dialog(edit app) } else { take_actions(edit app) }
+  if app.spray_age is not none and ui.every("spray", spray_frame_time) { app.spread_spray() }
   if ui.is_pressed(:tab) { app.trace_next() }
   if ui.is_pressed(:char('?')) { app.shows_help = true }
 }
@@ -79,7 +81,11 @@ fn take_actions(edit app: App) {
 
 fn board(app: App) {
   heading(app)
-  ui.canvas(height: :fixed(map.height), (edit frame) => map.draw(edit frame, app.night, app.traced))
+  ui.canvas(height: :fixed(map.height), (edit frame) => {
+    map.draw(edit frame, app.night, app.traced)
+    if app.spray_age is some(age) { map.draw_spray(edit frame, app.night.glen.loch, age) }
+  })
+
   ui.label("")
   roster.show(app.night)
   ui.column(height: :fixed(2), () => ui.text(app.news))

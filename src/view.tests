@@ -1,4 +1,5 @@
 // A Session runs the view with no terminal. On night 1, Chrissie waits just west of the loch.
+import random
 
 fn render(edit session: ui.Session, edit app: App) -> Text {
   session.render((edit provider) => with ui.View = edit provider { show(edit app) }).text()
@@ -76,4 +77,24 @@ test "q quits on a screen of any size" (columns: u8, rows: u8, shows_help: Bool)
   session.send_keys("q")
   _ = render(edit session, edit app)
   expect session.has_quit()
+}
+
+test "a splash throws up spray, which settles by itself" {
+  var app = App.new(1), session = ui.Session.new((80, 24))
+  session.send_keys("ad")
+  for _ in 0..5 {
+    expect render(edit session, edit app).contains("°")
+    session.advance(spray_frame_time)
+  }
+
+  expect not render(edit session, edit app).contains("°")
+  expect not screen_after("sw").contains("°")
+}
+
+test "nothing on the screen is cut short, all night long" (seed: u32) {
+  var app = App.new(seed), session = ui.Session.new((80, 24)), player = random.stream(seed, 1)
+  while not app.night.is_over() {
+    session.send_keys(["w", "a", "s", "d", " ", "g", "\t"][player.below(7)])
+    expect not render(edit session, edit app).contains("…")
+  }
 }
