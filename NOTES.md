@@ -11,3 +11,18 @@
 4. I score one for each rider aboard at a splash, and nothing in any other way.
 5. What the screen says that a turn will do to each rider is what it does.
 6. I'm never stuck: gates alone cut nowhere off, and every night ends.
+
+## Other rules
+- Five villagers are out at once, and the horse can carry them all. One who is waiting mounts as soon as the horse reaches their junction, and never tires of waiting.
+- A rider who reaches their destination gets down, and scores nothing. That counts as arriving even if the same turn passed their limit.
+- When a ride ends, a newcomer comes out after the next action, at a junction with no place, villager or horse.
+- A limit is from 1 to 9. It's set near the detour that the loch's shore would need, and sometimes falls short of it.
+- The horse starts in the loch. It has two ways in, and the horse may leave by either.
+- Lanes are 1 to 3 furlongs long. A gated lane is always 1, a junction has one gate at most, and only the horse moves gates.
+- Three flocks each move to a neighboring lane every five minutes, or turn around. They keep off gated lanes and the ways into the loch. On the map, a flock hides its lane's length.
+- A turn is judged before the flocks move, and a flock never stops a gallop that has begun.
+- The table shows `?` for a distance when no route is open.
+- A lane that's begun before dawn is finished. Riders who are still aboard at dawn score nothing.
+- A night's number is from 0 to 4294967295. The same number and the same keys give the same game.
+- Nothing is saved. Quitting prints the night's number and score.
+- While the terminal is too small, the game waits and takes no moves.
