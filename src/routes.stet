@@ -110,11 +110,10 @@ fn distances_to(open: [Leg], goal: Junction) -> Distances {
   var distances: Distances = [none; junction_count]
   distances[goal] = 0
   while open.any(leg => is_shortcut(distances, leg)) {
+    // A distance may be too long so far, but there's always a route that achieves it.
     invariant distances[goal] == 0 and are_achievable(open, distances, goal)
 
     for leg in open {
-      invariant distances[goal] == 0 and are_achievable(open, distances, goal)
-
       if is_shortcut(distances, leg) and distances[leg.to] is some(rest) {
         distances[leg.from] = leg.length + rest
       }
