@@ -23,7 +23,12 @@ pub data Glen {
 // Why the horse can't do as it was told.
 pub type Obstacle = no_lane | shut_gate | flock | no_gate
 
-pub fn Lane.joins(self, a: Junction, b: Junction) -> Bool { @ends == (a, b) or @ends == (b, a) }
+pub fn Lane.joins(self, a: Junction, b: Junction) -> Bool {
+  // The claims about open lanes rest on this, so it has one of its own.
+  claim result == (min(a, b) == min(@ends.0, @ends.1) and max(a, b) == max(@ends.0, @ends.1))
+
+  @ends == (a, b) or @ends == (b, a)
+}
 
 pub fn Lane.touches(self, at: Junction) -> Bool { @ends.0 == at or @ends.1 == at }
 
