@@ -30,7 +30,12 @@ pub fn Lane.joins(self, a: Junction, b: Junction) -> Bool {
   @ends == (a, b) or @ends == (b, a)
 }
 
-pub fn Lane.touches(self, at: Junction) -> Bool { @ends.0 == at or @ends.1 == at }
+pub fn Lane.touches(self, at: Junction) -> Bool {
+  // The claims about gates and flocks rest on this, so it has one of its own too.
+  claim result == any other: Junction { @joins(at, other) }
+
+  @ends.0 == at or @ends.1 == at
+}
 
 // Whether `leg` runs along a lane that has no shut gate and no flock.
 pub spec fn Glen.is_passable(self, leg: Leg) -> Bool {
@@ -39,6 +44,24 @@ pub spec fn Glen.is_passable(self, leg: Leg) -> Bool {
       and lane.length == leg.length
       and lane.gate != some(:shut)
       and every flock in @flocks { not lane.joins(flock.from, flock.to) }
+  }
+}
+
+// Whether a lane or a flock with these ends lies next to `from`, in this direction.
+spec fn lies_ahead(ends: (Junction, Junction), from: Junction, direction: Direction) -> Bool {
+  (ends.0 == from and grid.is_step(from, direction, ends.1))
+    or (ends.1 == from and grid.is_step(from, direction, ends.0))
+}
+
+// Whether `obstacle` really stands in the way of a gallop.
+pub spec fn Glen.is_barred(self, from: Junction, direction: Direction, obstacle: Obstacle) -> Bool {
+  match obstacle {
+    :no_lane => every lane in @lanes { not lies_ahead(lane.ends, from, direction) }
+    :shut_gate => any lane in @lanes {
+      lies_ahead(lane.ends, from, direction) and lane.gate == some(:shut)
+    }
+    :flock => any flock in @flocks { lies_ahead((flock.from, flock.to), from, direction) }
+    :no_gate => false
   }
 }
 
@@ -65,7 +88,11 @@ pub fn Glen.open_legs(self) -> List<Leg> {
 
 // The leg that the horse would take in this direction, which may end in the loch.
 pub fn Glen.leg_from(self, from: Junction, direction: Direction) -> Leg {
-  claim if succeeds { result.from == from and @is_passable(result) }
+  claim if succeeds {
+    result.from == from and grid.is_step(from, direction, result.to) and @is_passable(result)
+  }
+
+  claim if fails Obstacle(obstacle) { @is_barred(from, direction, obstacle) }
 
   to = grid.neighbor(from, direction) else fail Obstacle.no_lane
   lane = @lanes.first_where(lane => lane.joins(from, to)) else fail Obstacle.no_lane
@@ -74,6 +101,8 @@ pub fn Glen.leg_from(self, from: Junction, direction: Direction) -> Leg {
 }
 
 pub fn Glen.has_gate_beside(self, at: Junction) -> Bool {
+  claim result == any lane in @lanes { lane.touches(at) and lane.gate is not none }
+
   @lanes.any(lane => lane.touches(at) and lane.gate is not none)
 }
 

@@ -27,8 +27,21 @@ pub fn steps_between(a: Junction, b: Junction) -> Int {
   (column(a) - column(b)).abs() + (row(a) - row(b)).abs()
 }
 
+// Whether `to` is the next junction in this direction, on a map with north at the top.
+pub spec fn is_step(from: Junction, direction: Direction, to: Junction) -> Bool {
+  (across, down) = (column(to) - column(from), row(to) - row(from))
+  match direction {
+    :west => across == -1 and down == 0
+    :north => across == 0 and down == -1
+    :south => across == 0 and down == 1
+    :east => across == 1 and down == 0
+  }
+}
+
 // Returns none at the edge of the grid.
 pub fn neighbor(at: Junction, direction: Direction) -> Junction? {
+  claim every to: Junction { (result == to) == is_step(at, direction, to) }
+
   match direction {
     :west => if column(at) > 0 { at - 1 } else { none }
     :east => if column(at) < columns - 1 { at + 1 } else { none }

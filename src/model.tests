@@ -1,14 +1,45 @@
 // A slow, plain reading of the spec, which calls none of the game's code.
-import ./glen { Glen }
+import ./glen { Glen, Lane, Obstacle }
+import ./grid { Direction }
+import ./night { Action }
+
+// The grid is nine junctions wide. No lane leads off it, so the answer needn't be on it.
+pub fn step(at: Int, direction: Direction) -> Int {
+  match direction {
+    :west => at - 1
+    :north => at - 9
+    :south => at + 9
+    :east => at + 1
+  }
+}
+
+pub fn lane_between(glen: Glen, a: Int, b: Int) -> Lane? {
+  glen.lanes.first_where(lane => is_pair(lane.ends.0, lane.ends.1, a, b))
+}
+
+fn obstacle_between(glen: Glen, a: Int, b: Int) -> Obstacle? {
+  lane = lane_between(glen, a, b) else return :no_lane
+  if glen.flocks.any(flock => is_pair(flock.from, flock.to, a, b)) { return :flock }
+  if lane.gate == :shut { :shut_gate } else { none }
+}
+
+pub fn is_gate_beside(lane: Lane, at: Int) -> Bool {
+  lane.gate is not none and (lane.ends.0 == at or lane.ends.1 == at)
+}
+
+// Why the horse can't do this, or none if it can.
+pub fn refusal(glen: Glen, horse: Int, action: Action) -> Obstacle? {
+  match action {
+    :gallop(direction) => obstacle_between(glen, horse, step(horse, direction))
+    :kick_gate => if glen.lanes.any(lane => is_gate_beside(lane, horse)) { none } else { :no_gate }
+    :graze => none
+  }
+}
 
 // The length of the lane between two junctions, if there is one and it's open.
 pub fn open_lane(glen: Glen, a: Int, b: Int) -> Int? {
-  for flock in glen.flocks {
-    if is_pair(flock.from, flock.to, a, b) { return none }
-  }
-
-  lane = try glen.lanes.first_where(lane => is_pair(lane.ends.0, lane.ends.1, a, b))
-  if lane.gate == :shut { none } else { lane.length }
+  if obstacle_between(glen, a, b) is not none { return none }
+  lane_between(glen, a, b)?.length
 }
 
 fn is_pair(x: Int, y: Int, a: Int, b: Int) -> Bool { (x, y) == (a, b) or (x, y) == (b, a) }

@@ -1,6 +1,6 @@
 // One game, from dusk until dawn. Time only passes when the horse acts.
 import random { Rng }
-import ./glen { Glen }
+import ./glen { Glen, Obstacle }
 import ./grid { Direction, Junction }
 import ./landscape
 import ./newcomers
@@ -81,6 +81,15 @@ pub fn Night.forecast(self, direction: Direction) -> List<Villager> {
 pub fn Night.act(edit self, action: Action) {
   require not @is_over()
   claim if fails { identical(self, old self) } else { @minute > old @minute }
+
+  // An action is only refused for a true reason, and grazing never is.
+  claim if fails Obstacle(obstacle) {
+    match action {
+      :gallop(direction) => @glen.is_barred(@horse, direction, obstacle)
+      :kick_gate => obstacle == :no_gate and not @glen.has_gate_beside(@horse)
+      :graze => false
+    }
+  }
 
   // Standing still scores nothing, and changes no rider's mind.
   claim if action is not :gallop(_) {

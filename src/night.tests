@@ -115,7 +115,14 @@ test "a whole night of random actions follows the plain model, and ends" (seed: 
   var night = Night.new(seed), player = random.stream(seed, 1)
   while not night.is_over() {
     before = copy night
-    night.act(actions[player.below(actions.size)]) catch _ { continue }
+    action = actions[player.below(actions.size)]
+    refusal = model.refusal(night.glen, night.horse, action)
+    night.act(action) catch obstacle {
+      expect refusal == obstacle
+      continue
+    }
+
+    expect refusal is none
     check_action(before, night)
   }
 }
