@@ -4,7 +4,7 @@ import ./glen { Glen, Obstacle }
 import ./grid { Direction, Junction }
 import ./landscape
 import ./newcomers
-import ./routes { Length }
+import ./routes { Leg, Length }
 import ./villager { Villager }
 
 const minutes_till_dawn = 150
@@ -36,7 +36,7 @@ spec fn is_content(villager: Villager) -> Bool {
 
 // The same seed and the same actions give the same night.
 pub fn Night.new(seed: Int) -> Night {
-  claim result.score == 0
+  claim result.score == 0 and result.minute == 0 and result.horse == result.glen.loch
 
   var rng = random.new(seed), villagers = List<Villager>()
   glen = landscape.generate(edit rng)
@@ -47,7 +47,11 @@ pub fn Night.new(seed: Int) -> Night {
   Night { horse: glen.loch, glen, villagers, rng }
 }
 
-pub fn Night.is_over(self) -> Bool { @minute >= minutes_till_dawn }
+pub fn Night.is_over(self) -> Bool {
+  claim result == (@minute >= 150)
+
+  @minute >= minutes_till_dawn
+}
 
 // A lane that's begun before dawn may be finished after it.
 pub fn Night.minutes_left(self) -> Size { max(minutes_till_dawn - @minute, 0) }
@@ -91,9 +95,20 @@ pub fn Night.act(edit self, action: Action) {
     }
   }
 
-  // Standing still scores nothing, and changes no rider's mind.
-  claim if action is not :gallop(_) {
-    @score == old @score and turned_out(old @villagers, old @villagers, @villagers)
+  // Standing still takes a minute, scores nothing, and changes no rider's mind.
+  claim if succeeds and action is not :gallop(_) {
+    @horse == old @horse
+      and @minute == old @minute + 1
+      and @score == old @score
+      and turned_out(old @villagers, old @villagers, @villagers)
+  }
+
+  // A gallop takes the horse along one open lane, at a minute for each furlong.
+  claim if succeeds and action is :gallop(direction) {
+    grid.is_step(old @horse, direction, @horse) and any length: Length {
+      @minute == old @minute + length
+        and (old @glen).is_passable(Leg { from: old @horse, to: @horse, length })
+    }
   }
 
   // A turn is judged by the lanes as the player saw them, before the flocks move.

@@ -42,6 +42,13 @@ pub fn Villager.after(self, glen: Glen, turn: Leg) -> Villager {
     }
   }
 
+  // One who is waiting mounts when the horse comes to them, and does nothing else.
+  claim if @status is :waiting(at) {
+    if at == turn.to { result.status is :aboard } else { result.status == @status }
+  }
+
+  claim if @status is :gone(_) { result.status == @status }
+
   if @status == :waiting(turn.to) { return Villager { ..self, status: :aboard } }
   if @status is not :aboard { return self }
 
