@@ -106,8 +106,21 @@ pub fn Glen.has_gate_beside(self, at: Junction) -> Bool {
   @lanes.any(lane => lane.touches(at) and lane.gate is not none)
 }
 
+// Whether the only difference is that one gate beside `at` was opened or shut.
+pub spec fn is_one_gate_swung(before: [Lane], after: [Lane], at: Junction) -> Bool {
+  after.size == before.size and any swung, was in before {
+    was.touches(at)
+      and after[swung].ends == was.ends
+      and after[swung].length == was.length
+      and (was.gate, after[swung].gate) is (some(:open), some(:shut)) | (some(:shut), some(:open))
+      and every index, lane in before { index == swung or after[index] == lane }
+  }
+}
+
 // Opens or shuts the gate beside this junction, and returns how it was left.
 pub fn Glen.swing_gate(edit self, at: Junction) -> Gate {
+  claim if succeeds { is_one_gate_swung(old @lanes, @lanes, at) }
+
   edit lane = @lanes.first_where(lane => lane.touches(at) and lane.gate is not none)
     else fail Obstacle.no_gate
   gate: Gate = if lane.gate == :open { :shut } else { :open }
@@ -120,8 +133,24 @@ pub fn Glen.suits_flock(self, lane: Lane) -> Bool {
   lane.gate is none and not lane.touches(@loch) and @obstacle_on(lane) is none
 }
 
+// Whether each flock has gone one lane on from where it was `before`, or has turned around.
+pub spec fn Glen.have_flocks_moved(self, before: [Flock]) -> Bool {
+  @flocks.size == before.size and every index, flock in @flocks {
+    flock.from == before[index].to and (flock.to == before[index].from or @is_on_pasture(flock))
+  }
+}
+
+// Whether a flock is in a lane that has no gate and doesn't lead into the loch.
+pub spec fn Glen.is_on_pasture(self, flock: Flock) -> Bool {
+  flock.from != @loch
+    and flock.to != @loch
+    and any lane in @lanes { lane.joins(flock.from, flock.to) and lane.gate is none }
+}
+
 // Each flock wanders into a lane ahead of it, or turns around if none suits it.
 pub fn Glen.move_flocks(edit self, edit rng: Rng) {
+  claim @have_flocks_moved(old @flocks)
+
   for index in 0..@flocks.size {
     Flock { from, to } = @flocks[index]
     ahead = @lanes.filter(lane => lane.touches(to) and @suits_flock(lane))

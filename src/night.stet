@@ -1,6 +1,6 @@
 // One game, from dusk until dawn. Time only passes when the horse acts.
 import random { Rng }
-import ./glen { Glen, Obstacle }
+import ./glen { Glen, Obstacle, is_one_gate_swung }
 import ./grid { Direction, Junction }
 import ./landscape
 import ./newcomers
@@ -57,6 +57,8 @@ pub fn Night.is_over(self) -> Bool {
 pub fn Night.minutes_left(self) -> Size { max(minutes_till_dawn - @minute, 0) }
 
 pub fn Night.minutes_till_flocks_move(self) -> Size {
+  claim 1 <= result <= 5 and (@minute + result) % 5 == 0
+
   minutes_per_flock_move - @minute % minutes_per_flock_move
 }
 
@@ -126,6 +128,21 @@ pub fn Night.act(edit self, action: Action) {
       }
   }
 
+  // A kick swings one gate beside the horse. Nothing else in the glen changes, but for the flocks.
+  claim @glen.loch == old @glen.loch and @glen.places == old @glen.places
+  claim if succeeds and action is :kick_gate {
+    is_one_gate_swung(old @glen.lanes, @glen.lanes, @horse)
+  } else {
+    @glen.lanes == old @glen.lanes
+  }
+
+  // The flocks move once at every fifth minute, even if that falls in the middle of a gallop.
+  claim if @minute / 5 == old @minute / 5 {
+    @glen.flocks == old @glen.flocks
+  } else {
+    @glen.have_flocks_moved(old @glen.flocks)
+  }
+
   were_gone = @villagers.map(villager => villager.status is :gone(_))
   minutes = match action {
     :gallop(direction) => @gallop(direction)
@@ -157,7 +174,7 @@ fn Night.gallop(edit self, direction: Direction) -> Length {
   turn.length
 }
 
-fn Night.pass_time(edit self, minutes: Size) {
+fn Night.pass_time(edit self, minutes: Length) {
   for _ in 0..minutes {
     @minute += 1
     if @minute % minutes_per_flock_move == 0 { @glen.move_flocks(edit @rng) }
