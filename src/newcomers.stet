@@ -24,6 +24,19 @@ const min_journey_steps = 3
 // Once this many are bound for one place, a newcomer prefers another.
 const full_party = 2
 
+// Whether a villager is as they should be when they first come out.
+pub spec fn is_newcomer(villager: Villager, glen: Glen) -> Bool {
+  villager.status is :waiting(_)
+    and villager.suspicion == 0
+    and 1 <= villager.limit <= 9
+    and glen.places.has(villager.destination)
+}
+
+// Whether neither the loch, a place nor the horse is at this junction.
+pub spec fn is_clear(at: Junction, glen: Glen, horse: Junction) -> Bool {
+  at != horse and at != glen.loch and every place in glen.places { place.at != at }
+}
+
 // The newcomer waits at a junction where there's nothing and nobody else.
 pub fn make(
   slot: Size,
@@ -32,7 +45,9 @@ pub fn make(
   others: [Villager],
   edit rng: Rng,
 ) -> Villager {
-  claim result.status is :waiting(_) and result.suspicion == 0
+  claim is_newcomer(result, glen)
+  claim result.status is :waiting(at) and is_clear(at, glen, horse)
+  claim every other in others { other.status != result.status }
 
   free = grid.junctions().filter(at => at != horse and is_free(glen, others, at))
   start = rng.choice(free) else panic("there are more junctions than villagers")

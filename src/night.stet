@@ -26,6 +26,14 @@ pub type Night {
   // Nobody rides on once their limit is passed, and nobody mounts already suspicious.
   claim every villager in @villagers { is_content(villager) }
 
+  // Each villager who is waiting has a junction to themselves, so the map can show them all.
+  claim every slot, villager in @villagers {
+    if villager.status is :waiting(at) {
+      newcomers.is_clear(at, @glen, @horse)
+        and every index, other in @villagers { index == slot or other.status != villager.status }
+    }
+  }
+
 spec fn is_content(villager: Villager) -> Bool {
   match villager.status {
     :waiting(_) => villager.suspicion == 0
@@ -37,6 +45,8 @@ spec fn is_content(villager: Villager) -> Bool {
 // The same seed and the same actions give the same night.
 pub fn Night.new(seed: Int) -> Night {
   claim result.score == 0 and result.minute == 0 and result.horse == result.glen.loch
+  claim result.villagers.size == 5
+  claim every villager in result.villagers { newcomers.is_newcomer(villager, result.glen) }
 
   var rng = random.new(seed), villagers = List<Villager>()
   glen = landscape.generate(edit rng)
@@ -126,6 +136,13 @@ pub fn Night.act(edit self, action: Action) {
       } else {
         0
       }
+  }
+
+  // A ride that had already ended makes way for a newcomer.
+  claim if succeeds {
+    every slot, villager in old @villagers {
+      if villager.status is :gone(_) { newcomers.is_newcomer(@villagers[slot], @glen) }
+    }
   }
 
   // A kick swings one gate beside the horse. Nothing else in the glen changes, but for the flocks.
