@@ -1,7 +1,8 @@
 // A slow, plain reading of the spec, which calls none of the game's code.
-import ./glen { Glen, Lane, Obstacle }
+import ./glen { Flock, Glen, Lane, Obstacle }
 import ./grid { Direction }
 import ./night { Action }
+import ./villager { Villager }
 
 // The grid is nine junctions wide. No lane leads off it, so the answer needn't be on it.
 pub fn step(at: Int, direction: Direction) -> Int {
@@ -45,7 +46,7 @@ pub fn open_lane(glen: Glen, a: Int, b: Int) -> Int? {
 fn is_pair(x: Int, y: Int, a: Int, b: Int) -> Bool { (x, y) == (a, b) or (x, y) == (b, a) }
 
 // Spreads out from `goal` over dry land, nearest junction first.
-fn distances(glen: Glen, goal: Int) -> Map<Int, Int> {
+pub fn distances(glen: Glen, goal: Int) -> Map<Int, Int> {
   var found = Map<Int, Int>(), walkers: List<(Int, Int)> = [(0, goal)]
   while walkers.min() is some((walked, at)) {
     found[at] = walked
@@ -59,10 +60,39 @@ fn distances(glen: Glen, goal: Int) -> Map<Int, Int> {
   found
 }
 
-pub fn added_suspicion(glen: Glen, from: Int, to: Int, goal: Int) -> Int {
+fn added_suspicion(glen: Glen, from: Int, to: Int, goal: Int) -> Int {
   found = distances(glen, goal)
   before = found.get(from) else return 0
   length = open_lane(glen, from, to) else panic("the horse took a closed lane")
   after = found.get(to) else panic("lanes go both ways")
   length + after - before
+}
+
+// A rider once the horse has galloped between these junctions.
+pub fn rider_after(glen: Glen, rider: Villager, from: Int, to: Int) -> Villager {
+  if to == glen.loch { return Villager { ..rider, status: :gone(:ducked) } }
+  var after = copy rider
+  after.suspicion += added_suspicion(glen, from, to, rider.destination.at)
+  if after.suspicion > rider.limit { after.status = :gone(:hopped_off) }
+  if to == rider.destination.at { after.status = :gone(:delivered) }
+  after
+}
+
+// The lanes once the horse has kicked at this junction.
+pub fn lanes_after_kick(glen: Glen, at: Int) -> List<Lane> {
+  glen.lanes.map(lane => if is_gate_beside(lane, at) {
+    Lane { ..lane, gate: if lane.gate == :shut { :open } else { :shut } }
+  } else {
+    lane
+  })
+}
+
+// The junctions that a flock may head for next. It only turns around if it can't go on.
+pub fn flock_headings(glen: Glen, flock: Flock) -> List<Int> {
+  ahead = Direction.all.map(direction => step(flock.to, direction)).filter(next => {
+    lane = lane_between(glen, flock.to, next) else return false
+    lane.gate is none and next != glen.loch and open_lane(glen, flock.to, next) is not none
+  })
+
+  if ahead.is_empty() { [flock.from] } else { ahead }
 }

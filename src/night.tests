@@ -1,5 +1,6 @@
 import ./glen { Flock }
 import ./model
+import ./players { Player }
 import ./samples { kirk, mill, rider, small_glen }
 
 fn night_at(horse: Junction, take villagers: List<Villager>) -> Night {
@@ -59,6 +60,14 @@ test "a turn is judged before the flocks move" {
   expect night.glen.flocks == [Flock { from: 1, to: 10 }] and night.villagers[0].suspicion == 0
 }
 
+test "the flocks move in the middle of a long gallop" {
+  var night = night_at(2, [])
+  night.glen.flocks = [Flock { from: 13, to: 12 }]
+  for _ in 0..4 { night.act(:graze) }
+  night.act(:gallop(:south))
+  expect night.minute == 6 and night.glen.flocks == [Flock { from: 12, to: 11 }]
+}
+
 test "a lane that's begun before dawn is finished" {
   var night = night_at(2, [])
   for _ in 0..149 { night.act(:graze) }
@@ -77,45 +86,73 @@ test "a night starts in the loch, with five villagers waiting apart" (seed: u32)
   }
 }
 
-// Checks one action, which led from `before` to `after`, against the spec.
-fn check_action(before: Night, after: Night) {
-  has_moved = after.horse != before.horse
-  is_splash = has_moved and after.horse == before.glen.loch
-  minutes = if has_moved {
-    model.open_lane(before.glen, before.horse, after.horse)
+// These check one action, which led from `before` to `after`, against the spec.
+fn check_horse(before: Night, action: Action, after: Night) {
+  minutes = after.minute - before.minute
+  if action is :gallop(direction) {
+    expect after.horse == model.step(before.horse, direction)
+    expect model.open_lane(before.glen, before.horse, after.horse) == minutes
   } else {
-    some(1)
+    expect after.horse == before.horse and minutes == 1
+  }
+}
+
+fn check_glen(before: Night, action: Action, after: Night) {
+  var expected = copy before.glen
+  if action is :kick_gate {
+    expected.lanes = model.lanes_after_kick(before.glen, before.horse)
   }
 
-  expect minutes == after.minute - before.minute
+  for minute in before.minute + 1..=after.minute {
+    if minute % 5 != 0 { continue }
+    for index, flock in before.glen.flocks {
+      to = after.glen.flocks[index].to
+      expect model.flock_headings(expected, flock).has(to)
+      expected.flocks[index] = Flock { from: flock.to, to }
+    }
+  }
 
+  expect after.glen == expected
+}
+
+fn check_villagers(before: Night, after: Night) {
+  expect after.villagers.size == 5
   var ducked = 0
   for slot, was in before.villagers {
     now = after.villagers[slot]
-    if was.status is :waiting(at) { expect (now.status is :aboard) == (at == after.horse) }
-    if was.status is not :aboard { continue }
-    goal = was.destination.at
-    if not has_moved {
-      expect now == was
-    } else if is_splash {
-      expect now.status == :gone(:ducked)
-      ducked += 1
-    } else {
-      added = model.added_suspicion(before.glen, before.horse, after.horse, goal)
-      expect now.suspicion == was.suspicion + added
-      expect (now.status is :aboard) == (now.suspicion <= was.limit and after.horse != goal)
+    match was.status {
+      :waiting(at) if at == after.horse => expect now == Villager { ..was, status: :aboard }
+      :waiting(_) => expect now == was
+      :gone(_) => check_newcomer(after, slot)
+      :aboard if after.horse == before.horse => expect now == was
+      :aboard => {
+        expect now == model.rider_after(before.glen, was, before.horse, after.horse)
+        if after.horse == before.glen.loch { ducked += 1 }
+      }
     }
   }
 
   expect after.score == before.score + ducked
 }
 
+fn check_newcomer(night: Night, slot: Size) {
+  newcomer = night.villagers[slot]
+  expect newcomer.name[..1] == "ABCDE"[slot..slot + 1]
+  expect newcomer.suspicion == 0 and 1 <= newcomer.limit <= 9
+  expect newcomer.status is :waiting(at)
+    and at != night.horse
+    and at != night.glen.loch
+    and night.glen.places.all(place => place.at != at)
+  expect night.villagers.count(other => other.status == newcomer.status) == 1
+}
+
 test "a whole night of random actions follows the plain model, and ends" (seed: u32) {
-  actions = Direction.all.map(direction => Action.gallop(direction)) + [:kick_gate, :graze]
-  var night = Night.new(seed), player = random.stream(seed, 1)
-  while not night.is_over() {
+  player = each(Player.all)
+  var night = Night.new(seed), rng = random.stream(seed, 1)
+  while night.minute < 150 {
+    expect not night.is_over()
     before = copy night
-    action = actions[player.below(actions.size)]
+    action = player.choose(night, edit rng)
     refusal = model.refusal(night.glen, night.horse, action)
     night.act(action) catch obstacle {
       expect refusal == obstacle
@@ -123,6 +160,10 @@ test "a whole night of random actions follows the plain model, and ends" (seed: 
     }
 
     expect refusal is none
-    check_action(before, night)
+    check_horse(before, action, night)
+    check_glen(before, action, night)
+    check_villagers(before, night)
   }
+
+  expect night.is_over()
 }

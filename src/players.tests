@@ -1,0 +1,54 @@
+// Chooses the actions of a test that plays a whole night.
+import random { Rng }
+import ./grid { Direction }
+import ./model
+import ./night { Action, Night }
+
+// An aimless player seldom has a rider for long. A keen one fetches villagers and makes for the
+// loch, but still takes some random actions, including ones that are refused.
+pub type Player = aimless | keen
+
+pub fn Player.choose(self, night: Night, edit rng: Rng) -> Action {
+  if self is :keen and rng.chance(0.7) and way_to_goal(night) is some(direction) {
+    return :gallop(direction)
+  }
+
+  actions = Direction.all.map(direction => Action.gallop(direction)) + [:kick_gate, :graze]
+  actions[rng.below(actions.size)]
+}
+
+fn way_to_goal(night: Night) -> Direction? {
+  distances = model.distances(night.glen, goal(night))
+  ways = Direction.all.filter_map(direction => {
+    next = model.step(night.horse, direction)
+    length = try model.open_lane(night.glen, night.horse, next)
+    (length + try distances.get(next), direction)
+  })
+
+  ways.min_by(way => way.0).map(way => way.1)
+}
+
+// The loch if there are riders, unless another villager waits close by.
+fn goal(night: Night) -> Int {
+  waiting = night.villagers.filter_map(villager => {
+    :waiting(at) = villager.status else return none
+    at
+  })
+
+  nearest = waiting.min_by(at => grid.steps_between(night.horse, at)) else return night.glen.loch
+  has_riders = night.villagers.any(villager => villager.status is :aboard)
+  if has_riders and grid.steps_between(night.horse, nearest) > 2 {
+    night.glen.loch
+  } else {
+    nearest
+  }
+}
+
+test "a keen player scores, so the tests that use one reach splashes" {
+  var night = Night.new(each(1..=3)), rng = random.new(1)
+  while not night.is_over() {
+    night.act(Player.keen.choose(night, edit rng)) catch _ {}
+  }
+
+  expect night.score > 0
+}
