@@ -11,9 +11,10 @@
 4. I score one for each rider aboard at a splash, and nothing in any other way.
 5. What the screen says that a turn will do to each rider is what it does.
 6. I'm never stuck: gates alone cut nowhere off, and every night ends.
+7. All through a night, the map shows the lanes, gates, flocks and people as they are, and the table and Tab show the shortest open routes.
 
 ## Other rules
-- Five villagers are out at once, and the horse can carry them all. One who is waiting mounts as soon as the horse reaches their junction, and never tires of waiting.
+- Five villagers are out at once, and the horse can carry them all, which the map shows as `♞A-E`. One who is waiting mounts as soon as the horse reaches their junction, and never tires of waiting.
 - A rider who reaches their destination gets down, and scores nothing. That counts as arriving even if the same turn passed their limit.
 - When a ride ends, a newcomer comes out after the next action, at a junction with no place, villager or horse.
 - A limit is from 1 to 9. It's set near the detour that the loch's shore would need, and sometimes falls short of it.

@@ -135,11 +135,16 @@ fn flock_picture(flock: Flock) -> Str {
   }
 }
 
-// A kelpie's back grows longer to fit its riders.
+// A kelpie's back grows longer to fit its riders. A junction has five cells, and a sixth would hide
+// part of a gate or a flock, so a full load is abbreviated.
 fn horse_picture(night: Night) -> Text {
   riders = night.villagers.filter(villager => villager.status is :aboard)
-  body = "♞" + riders.map(rider => rider.initial()).join("")
-  if riders.size <= 2 { " {body} " } else { body }
+  initials = riders.map(rider => rider.initial())
+  match riders.size {
+    0..=2 => " ♞{initials.join("")} "
+    3..=4 => "♞{initials.join("")}"
+    else => "♞{initials[0]}-{initials[initials.size - 1]}"
+  }
 }
 
 fn runs_across(ends: (Junction, Junction)) -> Bool { grid.row(ends.0) == grid.row(ends.1) }

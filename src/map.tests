@@ -1,6 +1,10 @@
-fn picture(night: Night) -> Text {
+import ./grid { Direction }
+import ./model
+import ./players { Player }
+
+fn picture(night: Night, traced: Size? = none) -> Text {
   var frame = Frame.new((78, height))
-  draw(edit frame, night)
+  draw(edit frame, night, traced)
   frame.text()
 }
 
@@ -28,4 +32,119 @@ test "a rider is drawn on the horse's back" {
   night.act(:gallop(:west))
   text = picture(night)
   expect text.contains("♞C") and text.contains("Loch") and not text.contains("(C)")
+}
+
+// The map's lines, without the trees, tufts and ripples.
+fn without_scenery(text: Str) -> List<Text> {
+  bare = text.replace("♣", " ").replace(",", " ").replace("~", " ")
+  bare.lines().map(line => copy line.trim_end())
+}
+
+// The map as the help page explains it, written out a line at a time by none of the map's code.
+// Each junction has five cells, and there are four between it and the next.
+fn plain_map(night: Night) -> List<Text> {
+  var lines = List<Text>()
+  for row in 0..5 {
+    var level = "", below = "", further = ""
+    for at in row * 9..row * 9 + 9 {
+      level += plain_junction(night, at) + plain_lane_east(night.glen, at)
+      below += " {plain_lane_south(night.glen, at)}".pad_end(9)
+      further += "  {stroke(night.glen, at, at + 9)}".pad_end(9)
+    }
+
+    lines.push(level)
+    if row < 4 { lines.extend([below, further]) }
+  }
+
+  lines.map(line => copy line.trim_end())
+}
+
+fn plain_junction(night: Night, at: Int) -> Text {
+  label = plain_label(night, at)
+  spare = 5 - label.char_count()
+  expect spare >= 0
+  stroke(night.glen, at, at - 1).repeat(spare - spare / 2)
+    + label
+    + stroke(night.glen, at, at + 1).repeat(spare / 2)
+}
+
+// Only the horse may hide anything, and then just the name of the place where it stands.
+fn plain_label(night: Night, at: Int) -> Text {
+  var labels = night.glen.places.filter(place => place.at == at).map(place => place.name)
+  var riders = ""
+  if at == night.glen.loch { labels.push("Loch") }
+  if at == night.horse { labels.clear() }
+  for villager in night.villagers {
+    if villager.status is :waiting(there) and there == at { labels.push("({villager.name[..1]})") }
+    if villager.status is :aboard { riders += villager.name[..1] }
+  }
+
+  if at == night.horse {
+    labels.push(match riders.size {
+      0..=2 => " ♞{riders} "
+      3..=4 => "♞{riders}"
+      else => "♞A-E"
+    })
+  }
+
+  expect labels.size <= 1
+  labels.first() else "•"
+}
+
+fn plain_lane_east(glen: Glen, at: Int) -> Text {
+  line = stroke(glen, at, at + 1)
+  if has_flock(glen, at, at + 1) { return "baa→" }
+  if has_flock(glen, at + 1, at) { return "←baa" }
+  plain_mark(glen, at, at + 1, line, line) + line
+}
+
+fn plain_lane_south(glen: Glen, at: Int) -> Text {
+  if has_flock(glen, at, at + 9) { return "baa↓" }
+  if has_flock(glen, at + 9, at) { return "baa↑" }
+  plain_mark(glen, at, at + 9, stroke(glen, at, at + 9), " ")
+}
+
+fn has_flock(glen: Glen, from: Int, to: Int) -> Bool {
+  glen.flocks.any(flock => flock.from == from and flock.to == to)
+}
+
+// The three cells that show a lane's gate or its length.
+fn plain_mark(glen: Glen, a: Int, b: Int, line: Str, margin: Str) -> Text {
+  lane = model.lane_between(glen, a, b) else return "   "
+  match (lane.gate, lane.length) {
+    (none, 1) => "{margin}{line}{margin}"
+    (none, length) => "{margin}{length}{margin}"
+    (some(:open), 1) => "[ ]"
+    (some(:shut), 1) => "[X]"
+    else => panic("a gate hides this lane's length")
+  }
+}
+
+fn stroke(glen: Glen, a: Int, b: Int) -> Str {
+  if model.lane_between(glen, a, b) is none { return " " }
+  match ((a - b).abs() == 1, a == glen.loch or b == glen.loch) {
+    (true, false) => "─"
+    (true, true) => "═"
+    (false, false) => "│"
+    (false, true) => "║"
+  }
+}
+
+test "the map shows every lane, gate, flock and villager, all night long" (seed: u32) {
+  var night = Night.new(seed), rng = random.stream(seed, 1)
+  while not night.is_over() {
+    expect without_scenery(picture(night)) == plain_map(night)
+    night.act(Player.keen.choose(night, edit rng)) catch _ {}
+  }
+}
+
+test "a horse with all five aboard doesn't hide the gate beside it" {
+  var night = Night.new(8)
+  for key in "dsadwdwwdwsdaaawaasasaaw".bytes {
+    night.act(:gallop(Direction.all["awsd".find(key) else panic("it's one of those keys")]))
+  }
+
+  expect night.villagers.all(villager => villager.status is :aboard)
+  expect picture(night).contains("♞A-E[ ]")
+  expect without_scenery(picture(night)) == plain_map(night)
 }
