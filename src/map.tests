@@ -148,3 +148,47 @@ test "a horse with all five aboard doesn't hide the gate beside it" {
   expect picture(night).contains("♞A-E[ ]")
   expect without_scenery(picture(night)) == plain_map(night)
 }
+
+// The lanes that are drawn with a heavy line, each as its western or northern end and its other.
+fn heavy_lanes(text: Str) -> List<(Int, Int)> {
+  var lanes = List<(Int, Int)>()
+  for y, line in text.lines() {
+    for x, cell in line.char_list() {
+      at = y / 3 * 9 + x / 9
+      if cell == '━' and x % 9 == 8 { lanes.push((at, at + 1)) }
+      if cell == '┃' and y % 3 == 2 { lanes.push((at, at + 9)) }
+    }
+  }
+
+  lanes
+}
+
+// Walks the heavy line from the villager to their destination. Any shortest route will do.
+fn check_route(night: Night, slot: Size) {
+  villager = night.villagers[slot]
+  text = picture(night, slot)
+  expect text.replace("━", "─").replace("┃", "│") == picture(night)
+  shortest = model.distance_left(night.glen, villager, night.horse) else {
+    expect text == picture(night)
+    return
+  }
+
+  var at = model.whereabouts(villager, night.horse) else panic("they have a route")
+  var lanes = heavy_lanes(text), walked = 0
+  while lanes.find_where(lane => lane.0 == at or lane.1 == at) is some(index) {
+    (a, b) = lanes.remove(index)
+    walked += model.open_lane(night.glen, a, b) else panic("the route takes a closed lane")
+    at = if at == a { b } else { a }
+    expect at != night.glen.loch
+  }
+
+  expect lanes.is_empty() and at == Int(villager.destination.at) and walked == shortest
+}
+
+test "a traced route is a shortest open one, and hides nothing, all night long" (seed: u32) {
+  var night = Night.new(seed), rng = random.stream(seed, 1)
+  while not night.is_over() {
+    check_route(night, rng.below(5))
+    night.act(Player.keen.choose(night, edit rng)) catch _ {}
+  }
+}

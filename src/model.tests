@@ -60,6 +60,19 @@ pub fn distances(glen: Glen, goal: Int) -> Map<Int, Int> {
   found
 }
 
+// Returns none once a villager's ride has ended.
+pub fn whereabouts(villager: Villager, horse: Int) -> Int? {
+  if villager.status is :waiting(at) { return at }
+  if villager.status is :aboard { horse } else { none }
+}
+
+// The length of a villager's shortest open route, if they have one.
+pub fn distance_left(glen: Glen, villager: Villager, horse: Int) -> Int? {
+  from = try whereabouts(villager, horse)
+  found = distances(glen, villager.destination.at)
+  try found.get(from)
+}
+
 fn added_suspicion(glen: Glen, from: Int, to: Int, goal: Int) -> Int {
   found = distances(glen, goal)
   before = found.get(from) else return 0

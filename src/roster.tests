@@ -1,4 +1,6 @@
 import random
+import ./model
+import ./players { Player }
 
 fn rows(night: Night) -> List<Text> {
   var session = ui.Session.new((78, 6))
@@ -50,4 +52,84 @@ test "what the screen forecasts is what happens" (seed: u32) {
       expect forecast_cell(rows(before)[slot + 1], direction) == happened
     }
   }
+}
+
+// The table as the model has it, written out by none of the roster's code.
+fn plain_rows(night: Night) -> List<Text> {
+  var heading = "  Villager   Bound for   Suspicion/limit  "
+  for direction in Direction.all {
+    to = model.step(night.horse, direction)
+    note: Text = match model.refusal(night.glen, night.horse, :gallop(direction)) {
+      none => "{model.open_lane(night.glen, night.horse, to) else panic("it's open")} min"
+      some(:shut_gate) => "gate"
+      some(:flock) => "sheep"
+      else => ""
+    }
+
+    heading += "{plain_arrow(to - night.horse)} {note}".pad_end(9)
+  }
+
+  lines = [heading] + night.villagers.map(villager => plain_row(night, villager))
+  lines.map(line => copy line.trim_end())
+}
+
+table plain_arrow(offset: Int) -> Str {
+  -9   => "↑"
+  -1   => "←"
+  1    => "→"
+  else => "↓"
+}
+
+fn plain_row(night: Night, villager: Villager) -> Text {
+  Villager { name, destination, suspicion, limit, status } = villager
+  distance: Text = match model.distance_left(night.glen, villager, night.horse) {
+    _ if status is :gone(_) => ""
+    some(furlongs) => "{furlongs}"
+    none => "?"
+  }
+
+  var meter = "{suspicion}/{limit} "
+  for dot in 1..=limit {
+    meter += if dot <= suspicion { "●" } else { "○" }
+  }
+
+  outlook: Text = match status {
+    :aboard => Direction.all.map(way => plain_forecast(night, villager, way).pad_end(9)).join("")
+    :waiting(_) => "waiting at ({name[..1]})"
+    :gone(:delivered) => "arrived, and thanked you"
+    :gone(:hopped_off) => "hopped off"
+    :gone(:ducked) => "ducked!"
+  }
+
+  mark = if status is :aboard { "♞" } else { " " }
+  "{mark} {name.pad_end(11)}{destination.name.pad_end(6)}{distance.pad_end(6)}"
+    + "{meter.pad_end(17)}{outlook}"
+}
+
+fn plain_forecast(night: Night, rider: Villager, direction: Direction) -> Text {
+  to = model.step(night.horse, direction)
+  if model.open_lane(night.glen, night.horse, to) is none { return "" }
+  after = model.rider_after(night.glen, rider, night.horse, to)
+  match after.status {
+    :gone(:ducked) => "SPLASH"
+    :gone(:delivered) => "arrives"
+    :gone(:hopped_off) => "+{after.suspicion - rider.suspicion} off!"
+    else => "+{after.suspicion - rider.suspicion}"
+  }
+}
+
+test "every cell of the table agrees with the plain model, all night long" (seed: u32) {
+  var night = Night.new(seed), rng = random.stream(seed, 1)
+  while not night.is_over() {
+    expect rows(night) == plain_rows(night)
+    night.act(Player.keen.choose(night, edit rng)) catch _ {}
+  }
+}
+
+test "a flock lengthens a villager's distance, and it's ? once no route is open" {
+  var night = Night.new(1)
+  while night.minute < 90 { night.act(:graze) }
+  expect rows(night)[3].starts_with("  Chrissie   Kirk  25 ")
+  while night.minute < 115 { night.act(:graze) }
+  expect rows(night)[3].starts_with("  Chrissie   Kirk  ? ")
 }
