@@ -1,5 +1,8 @@
 // A Session runs the view with no terminal. On night 1, Chrissie waits just west of the loch.
 import random
+import extra/tui { Frame }
+import ./night { Night }
+import ./players { Player }
 
 fn render(edit session: ui.Session, edit app: App) -> Text {
   session.render((edit provider) => with ui.View = edit provider { show(edit app) }).text()
@@ -97,4 +100,53 @@ test "nothing on the screen is cut short, all night long" (seed: u32) {
     session.send_keys(["w", "a", "s", "d", " ", "g", "\t"][player.below(7)])
     expect not render(edit session, edit app).contains("…")
   }
+}
+
+// The keys that README.md gives for an action.
+fn keys_for(action: Action) -> List<Text> {
+  match action {
+    :gallop(:west) => ["\x1b[D", "a", "h"]
+    :gallop(:north) => ["\x1b[A", "w", "k"]
+    :gallop(:south) => ["\x1b[B", "s", "j"]
+    :gallop(:east) => ["\x1b[C", "d", "l"]
+    :kick_gate => [" "]
+    :graze => ["g"]
+  }
+}
+
+fn trimmed_lines(text: Str) -> List<Text> { text.lines().map(line => copy line.trim()) }
+
+// The map and the table have tests of their own, so this checks that the screen has them whole.
+fn check_board(screen: Str, night: Night, traced: Size?) {
+  lines = trimmed_lines(screen)
+  (sheep, dawn) = (5 - night.minute % 5, 150 - night.minute)
+  expect lines[0].ends_with("Ducked {night.score}   Sheep move in {sheep}   Dawn in {dawn} min")
+
+  var frame = Frame.new((78, 13))
+  map.draw(edit frame, night, traced)
+  expect lines[1..14] == trimmed_lines(frame.text())
+
+  var session = ui.Session.new((78, 6))
+  shown = session.render((edit provider) => with ui.View = edit provider { roster.show(night) })
+  expect lines[15..21] == trimmed_lines(shown.text())
+}
+
+test "each key does its action, and the screen keeps up, all night long" (seed: u32) {
+  var app = App.new(seed), session = ui.Session.new((80, 24))
+  var night = Night.new(seed), rng = random.stream(seed, 1), tabs = 0
+  while not night.is_over() {
+    if rng.chance(0.2) {
+      session.send_keys("\t")
+      tabs += 1
+    }
+
+    traced = if tabs % 6 == 0 { none } else { Size.of(tabs % 6 - 1) }
+    check_board(render(edit session, edit app), night, traced)
+    action = Player.keen.choose(night, edit rng)
+    night.act(action) catch _ {}
+    session.send_keys(rng.choice(keys_for(action)) else panic("each action has a key"))
+    while render(edit session, edit app).contains("°") { session.advance(spray_frame_time) }
+  }
+
+  expect render(edit session, edit app).contains("Night {seed}: you ducked {night.score} villager")
 }
