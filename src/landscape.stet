@@ -1,7 +1,7 @@
 // Lays out a random glen.
 import graph { UnionFind }
 import random { Rng }
-import ./glen { Flock, Glen, Lane, Place }
+import ./glen { Flock, Glen, Lane, Place, are_well_laid }
 import ./grid { Direction, Junction }
 import ./routes { Length }
 
@@ -13,6 +13,9 @@ const slipways = 2
 const flock_count = 3
 
 pub fn generate(edit rng: Rng) -> Glen {
+  claim are_well_laid(result.lanes)
+  claim every flock in result.flocks { result.is_on_pasture(flock) }
+
   inland = grid.junctions().filter(at => neighbors(at).size == 4)
   loch = rng.choice(inland) else panic("the grid has a middle")
   var glen = Glen { lanes: [], loch }
@@ -28,12 +31,16 @@ pub fn generate(edit rng: Rng) -> Glen {
 }
 
 fn neighbors(at: Junction) -> List<Junction> {
+  claim every other: Junction { result.has(other) == (grid.steps_between(at, other) == 1) }
+
   Direction.all.filter_map(direction => grid.neighbor(at, direction))
 }
 
 // A tree of lanes with no gates joins every dry junction, so shutting gates can't cut one off.
 // Gates go only on the lanes that are added to make loops.
 fn add_dry_lanes(edit glen: Glen, edit rng: Rng) {
+  claim if are_well_laid(old glen.lanes) { are_well_laid(glen.lanes) }
+
   var pairs = dry_pairs(glen.loch), joined = UnionFind.new(), gates = 0, loops = 0
   rng.shuffle(edit pairs)
   for (a, b) in pairs {
@@ -57,10 +64,21 @@ fn add_dry_lanes(edit glen: Glen, edit rng: Rng) {
   }
 }
 
+spec fn is_dry_pair(pair: (Junction, Junction), loch: Junction) -> Bool {
+  (a, b) = pair
+  a < b and grid.steps_between(a, b) == 1 and a != loch and b != loch
+}
+
 // Each pair of neighboring junctions, apart from those with the loch.
 fn dry_pairs(loch: Junction) -> List<(Junction, Junction)> {
+  claim every pair: (Junction, Junction) { result.has(pair) == is_dry_pair(pair, loch) }
+
   var pairs = List<(Junction, Junction)>()
-  for a in grid.junctions() {
+  for done, a in grid.junctions() {
+    invariant every pair: (Junction, Junction) {
+      pairs.has(pair) == (is_dry_pair(pair, loch) and pair.0 < done)
+    }
+
     for b in neighbors(a) {
       if a < b and a != loch and b != loch { pairs.push((a, b)) }
     }

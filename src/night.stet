@@ -1,6 +1,6 @@
 // One game, from dusk until dawn. Time only passes when the horse acts.
 import random { Rng }
-import ./glen { Glen, Obstacle, is_one_gate_swung }
+import ./glen { Glen, Obstacle, are_well_laid, is_one_gate_swung }
 import ./grid { Direction, Junction }
 import ./landscape
 import ./newcomers
@@ -25,6 +25,9 @@ pub type Night {
 }
   // Nobody rides on once their limit is passed, and nobody mounts already suspicious.
   claim every villager in @villagers { is_content(villager) }
+
+  claim are_well_laid(@glen.lanes)
+  claim every flock in @glen.flocks { @glen.is_on_pasture(flock) }
 
   // Each villager who is waiting has a junction to themselves, so the map can show them all.
   claim every slot, villager in @villagers {
