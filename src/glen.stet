@@ -37,20 +37,6 @@ pub fn Lane.touches(self, at: Junction) -> Bool {
   @ends.0 == at or @ends.1 == at
 }
 
-// Whether the lanes are ones that the map can show and the keys can reach. A gate is drawn in
-// place of a length, and a kick has no aim.
-pub spec fn are_well_laid(lanes: [Lane]) -> Bool {
-  every index, lane in lanes {
-    grid.steps_between(lane.ends.0, lane.ends.1) == 1
-      and (lane.gate is none or lane.length == 1)
-      and every other in lanes[..index] {
-        lane.gate is none
-          or other.gate is none
-          or not (other.touches(lane.ends.0) or other.touches(lane.ends.1))
-      }
-  }
-}
-
 // Whether `leg` runs along a lane that has no shut gate and no flock.
 pub spec fn Glen.is_passable(self, leg: Leg) -> Bool {
   any lane in @lanes {

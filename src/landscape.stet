@@ -1,8 +1,9 @@
 // Lays out a random glen.
 import graph { UnionFind }
 import random { Rng }
-import ./glen { Flock, Glen, Lane, Place, are_well_laid }
+import ./glen { Flock, Glen, Lane, Place }
 import ./grid { Direction, Junction }
+import ./layout
 import ./routes { Length }
 
 const place_names: List<Text> = ["Kirk", "Mill", "Inn", "Forge", "Manse", "Croft"]
@@ -13,7 +14,7 @@ const slipways = 2
 const flock_count = 3
 
 pub fn generate(edit rng: Rng) -> Glen {
-  claim are_well_laid(result.lanes)
+  claim layout.are_well_laid(result.lanes) and layout.is_joined_up(result.lanes, result.loch)
   claim every flock in result.flocks { result.is_on_pasture(flock) }
 
   inland = grid.junctions().filter(at => neighbors(at).size == 4)
@@ -39,11 +40,28 @@ fn neighbors(at: Junction) -> List<Junction> {
 // A tree of lanes with no gates joins every dry junction, so shutting gates can't cut one off.
 // Gates go only on the lanes that are added to make loops.
 fn add_dry_lanes(edit glen: Glen, edit rng: Rng) {
-  claim if are_well_laid(old glen.lanes) { are_well_laid(glen.lanes) }
+  proved require grid.column(glen.loch) > 0 and grid.row(glen.loch) > 0
+  claim if layout.are_well_laid(old glen.lanes) { layout.are_well_laid(glen.lanes) }
+  claim layout.is_joined_up(glen.lanes, glen.loch)
 
   var pairs = dry_pairs(glen.loch), joined = UnionFind.new(), gates = 0, loops = 0
   rng.shuffle(edit pairs)
-  for (a, b) in pairs {
+  for done, (a, b) in pairs {
+    invariant every pair in pairs[..done] {
+      joined.smallest_in_set(pair.0) == joined.smallest_in_set(pair.1)
+    }
+
+    // Junctions that have been joined are linked by lanes with no gates.
+    invariant every colors: List<Bool> {
+      if layout.keeps_to_colors(glen.lanes, glen.loch, colors) {
+        every x: Junction {
+          every y: Junction {
+            if joined.smallest_in_set(x) == joined.smallest_in_set(y) { colors[x] == colors[y] }
+          }
+        }
+      }
+    }
+
     length = rng.choice(lane_lengths) else panic("there are lengths to choose from")
     if joined.union(a, b) {
       glen.lanes.push(Lane { ends: (a, b), length })
@@ -62,6 +80,31 @@ fn add_dry_lanes(edit glen: Glen, edit rng: Rng) {
       loops += 1
     }
   }
+
+  prove every at: Junction {
+    at == glen.loch or joined.smallest_in_set(at) == joined.smallest_in_set(0)
+  } by {
+    joins_the_corner(joined, glen.loch, at)
+  }
+}
+
+// From any dry junction, there's a dry step north or west, until the corner is reached.
+proof fn joins_the_corner(joined: UnionFind, loch: Junction, at: Junction) {
+  require grid.column(loch) > 0, grid.row(loch) > 0
+  require every pair: (Junction, Junction) {
+    if is_dry_pair(pair, loch) {
+      joined.smallest_in_set(pair.0) == joined.smallest_in_set(pair.1)
+    }
+  }
+
+  claim at == loch or joined.smallest_in_set(at) == joined.smallest_in_set(0)
+  decreases at
+
+  if at == 0 or at == loch { return }
+  north = at - grid.columns
+  next = Junction(if north < 0 or north == loch { at - 1 } else { north })
+  prove is_dry_pair((next, at), loch)
+  joins_the_corner(joined, loch, next)
 }
 
 spec fn is_dry_pair(pair: (Junction, Junction), loch: Junction) -> Bool {

@@ -1,8 +1,9 @@
 // One game, from dusk until dawn. Time only passes when the horse acts.
 import random { Rng }
-import ./glen { Glen, Obstacle, are_well_laid, is_one_gate_swung }
+import ./glen { Glen, Obstacle, is_one_gate_swung }
 import ./grid { Direction, Junction }
 import ./landscape
+import ./layout
 import ./newcomers
 import ./routes { Leg, Length }
 import ./villager { Villager }
@@ -26,7 +27,8 @@ pub type Night {
   // Nobody rides on once their limit is passed, and nobody mounts already suspicious.
   claim every villager in @villagers { is_content(villager) }
 
-  claim are_well_laid(@glen.lanes)
+  // The glen stays playable, however the gates swing and the flocks wander.
+  claim layout.are_well_laid(@glen.lanes) and layout.is_joined_up(@glen.lanes, @glen.loch)
   claim every flock in @glen.flocks { @glen.is_on_pasture(flock) }
 
   // Each villager who is waiting has a junction to themselves, so the map can show them all.

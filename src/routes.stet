@@ -18,6 +18,14 @@ pub spec fn is_route(open: [Leg], route: [Leg], from: Junction, goal: Junction) 
 
 pub spec fn length_of(route: [Leg]) -> Int { route.sum(leg => leg.length) }
 
+// Whether the junctions that are marked include `goal` and not `from`, and no open leg leads in.
+pub spec fn shuts_out(open: [Leg], is_inside: [Bool], from: Junction, goal: Junction) -> Bool {
+  is_inside.size == junction_count
+    and is_inside[goal]
+    and not is_inside[from]
+    and every leg in open { is_inside[leg.from] or not is_inside[leg.to] }
+}
+
 // Returns none if no route is open.
 pub fn shortest(open: [Leg], from: Junction, goal: Junction) -> List<Leg>? {
   claim if result is some(found) { is_route(open, found, from, goal) }
@@ -25,6 +33,10 @@ pub fn shortest(open: [Leg], from: Junction, goal: Junction) -> List<Leg>? {
     if is_route(open, other, from, goal) {
       result is some(found) and length_of(found) <= length_of(other)
     }
+  }
+
+  claim if result is none {
+    any is_inside: List<Bool> { shuts_out(open, is_inside, from, goal) }
   }
 
   distances = distances_to(open, goal)
@@ -36,7 +48,11 @@ pub fn shortest(open: [Leg], from: Junction, goal: Junction) -> List<Leg>? {
     no_route_is_shorter(open, distances, other, from, goal)
   }
 
-  if distances[from] is none { return none }
+  if distances[from] is none {
+    prove shuts_out(open, distances.map(known => known is not none), from, goal)
+    return none
+  }
+
   follow(open, distances, from, goal)
 }
 
