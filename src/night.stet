@@ -49,6 +49,7 @@ spec fn is_content(villager: Villager) -> Bool {
 
 // The same seed and the same actions give the same night.
 pub fn Night.new(seed: Int) -> Night {
+  claim terminates
   claim result.score == 0 and result.minute == 0 and result.horse == result.glen.loch
   claim result.villagers.size == 5
   claim every villager in result.villagers { newcomers.is_newcomer(villager, result.glen) }
@@ -101,6 +102,7 @@ pub fn Night.forecast(self, direction: Direction) -> List<Villager> {
 // Fails with an Obstacle if the action can't be done.
 pub fn Night.act(edit self, action: Action) {
   require not @is_over()
+  claim terminates
   claim if fails { identical(self, old self) } else { @minute > old @minute }
 
   // An action is only refused for a true reason, and grazing never is.

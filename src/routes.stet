@@ -118,6 +118,11 @@ spec fn are_achievable(open: [Leg], distances: Distances, goal: Junction) -> Boo
   }
 }
 
+// A distance that isn't known counts as longer than any that is.
+spec fn total_of(distances: Distances) -> Int {
+  distances.sum(known => if known is some(furlongs) { Int(furlongs) } else { Int.max_value() })
+}
+
 // The Bellman-Ford algorithm, which takes shortcuts until there are none left.
 fn distances_to(open: [Leg], goal: Junction) -> Distances {
   claim result[goal] == 0 and are_achievable(open, result, goal)
@@ -128,8 +133,14 @@ fn distances_to(open: [Leg], goal: Junction) -> Distances {
   while open.any(leg => is_shortcut(distances, leg)) {
     // A distance may be too long so far, but there's always a route that achieves it.
     invariant distances[goal] == 0 and are_achievable(open, distances, goal)
+    decreases total_of(distances)
 
-    for leg in open {
+    spec before = distances
+    for done, leg in open {
+      // Each pass takes at least one shortcut.
+      invariant total_of(distances) < total_of(before)
+        or (distances == before and every tried in open[..done] { not is_shortcut(before, tried) })
+
       if is_shortcut(distances, leg) and distances[leg.to] is some(rest) {
         distances[leg.from] = leg.length + rest
       }
@@ -143,6 +154,7 @@ fn follow(open: [Leg], distances: Distances, from: Junction, goal: Junction) -> 
   proved require distances[from] is not none and are_achievable(open, distances, goal)
   claim is_route(open, result, from, goal)
   claim distances[from] is some(known) and length_of(result) <= known
+  decreases distances[from] else 0
 
   if from == goal { return [] }
   first = open.first_where(leg => leg.from == from and leads_on(distances, leg))
