@@ -36,7 +36,7 @@ pub fn Villager.after(self, glen: Glen, turn: Leg) -> Villager {
       :gone(:ducked) => turn.to == glen.loch
       _ if turn.to == glen.loch => false
       :gone(:delivered) => turn.to == @destination.at
-      :gone(:hopped_off) => result.suspicion > @limit
+      :gone(:hopped_off) => result.suspicion > @limit and turn.to != @destination.at
       :aboard => result.suspicion <= @limit and turn.to != @destination.at
       :waiting(_) => false
     }
