@@ -54,6 +54,7 @@ pub proof fn gates_cut_nowhere_off(glen: Glen, from: Junction, goal: Junction) {
       }
     }
 
+    // If there were no route, the junctions that have one and those that don't would be two colors.
     prove every colors: List<Bool> {
       if routes.shuts_out(open, colors, from, goal) {
         keeps_to_colors(glen.lanes, glen.loch, colors)
