@@ -20,7 +20,7 @@
 - A limit is from 1 to 9. It's set near the detour that the loch's shore would need, and sometimes falls short of it.
 - The horse starts in the loch. It has two ways in, and the horse may leave by either.
 - Lanes are 1 to 3 furlongs long. A gated lane is always 1, a junction has one gate at most, and only the horse moves gates.
-- Three flocks each move to a neighboring lane every five minutes, or turn around. They keep off gated lanes and the ways into the loch. On the map, a flock hides its lane's length.
+- Three flocks each move to a neighboring lane every five minutes, or turn around if none is free. They keep off gated lanes, the ways into the loch and each other. On the map, a flock hides its lane's length.
 - A turn is judged before the flocks move, and a flock never stops a gallop that has begun.
 - The table shows `?` for a distance when no route is open.
 - A lane that's begun before dawn is finished. Riders who are still aboard at dawn score nothing.

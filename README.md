@@ -30,19 +30,36 @@ Ten is a good night's work, and twenty is a legend's.
 
 ## What's proved
 
-These hold in any glen, for every action that finishes.
+These hold on every night, whatever the player does, unless the game crashes.
 
+**Riders**
 - The route that a rider expects is open, and no open route is shorter. It passes no shut gate and no flock, and doesn't enter the loch.
 - A turn on dry land raises a rider's suspicion by exactly what it adds to that route, as the lanes stood when the key was pressed. Following any shortest route adds nothing, and nor does kicking a gate or grazing. Suspicion never falls.
 - Nobody rides on past their limit. Nobody leaves within it, except at their destination or in the loch.
 - The score rises by the number of riders aboard at a splash, and in no other way.
-- The horse never passes a shut gate or a flock. An action that's refused changes nothing in the night, and any other takes time.
+- A villager who is waiting stays put until the horse comes, and then mounts. Nobody waits at the loch, at a place, or where the horse or another villager is.
+- Five villagers are out at once. One whose ride has ended is replaced after the next action, by a newcomer with no suspicion and a limit from 1 to 9.
+
+**The horse**
+- A gallop goes along one lane in the direction asked, at a minute a furlong, and never passes a shut gate or a flock. Kicking and grazing take a minute, and leave the horse where it is.
+- A gallop is only refused if there's no lane, a shut gate or a flock that way, and a kick if there's no gate beside the horse. Grazing never is. An action that's refused changes nothing in the night.
+- No action hangs, and the night is over once 150 minutes have passed.
+
+**The glen**
+- A kick swings the one gate beside the horse. Nothing else changes a gate, and nothing changes a lane, a place or the loch.
+- At every fifth minute, even in the middle of a gallop, each flock goes on by one lane or turns around. Flocks move at no other time, and keep off gated lanes and the ways into the loch.
+- However the gates stand, only a flock can cut one dry junction off from another.
+- Each lane joins two neighboring junctions, a gated lane is one furlong long, and no junction has two gates.
 
 ## What's only tested
 
-- That gates alone cut nowhere off, that open lanes can be taken in the direction pressed, and that a night ends at dawn.
-- How glens and villagers are made up, how villagers mount, and how flocks wander.
-- The keys and the screen, including that the table's forecasts come true.
-- That no action crashes or hangs. Indexes and arithmetic are checked at run time.
+The proofs stop at the rules. They say nothing of the keys or the screen.
 
-Whole nights of random play are also compared with a plain model of the rules.
+- That each key does its action, and that the map, the table, its forecasts, the route that Tab shows and the news are true. These are checked at each step of whole nights, and the map and the table cell by cell. Colors aren't checked.
+- That no two lanes join the same pair of junctions. If two did, the proofs would let the horse pass a shut gate by the other lane.
+- That a glen has six places, three flocks, some gates and two ways into the loch.
+- That flocks keep apart, and only turn around when they can't go on.
+- How a newcomer's name, destination and limit are chosen.
+- That nothing crashes. Indexes and arithmetic are checked at run time, and so is that nobody acts after dawn.
+
+Whole nights of random play are also compared with a plain model of the rules, including the actions that are refused.
