@@ -1,4 +1,5 @@
 import ./landscape
+import ./night { Night }
 import ./samples { small_glen }
 
 expect shore_detour(small_glen(), 11, 9) == 0
@@ -22,4 +23,9 @@ test "a newcomer avoids a place that two others are bound for" {
   glen = landscape.generate(edit rng)
   first = make(0, glen, glen.loch, [], edit rng)
   expect make(2, glen, glen.loch, [first, first], edit rng).destination != first.destination
+}
+
+test "nobody in the west of night 60's glen is bound for the Manse, the only way to the loch" {
+  villager = Night.new(60).villagers[each(0, 3)]
+  expect villager.status is :waiting(12 | 19) and villager.destination.name != "Manse"
 }
