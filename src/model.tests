@@ -91,6 +91,28 @@ pub fn rider_after(glen: Glen, rider: Villager, from: Int, to: Int) -> Villager 
   after
 }
 
+// The least limit that lets the horse duck a villager who is waiting, as the gates stand and with
+// no flocks about. It tries every ride, and returns none if none ends in the loch.
+pub fn limit_needed(glen: Glen, villager: Villager) -> Int? {
+  :waiting(start) = villager.status else panic("the ride has yet to begin")
+  empty = Glen { ..glen, flocks: [] }
+  var reached = Set<Int>(), rides: List<(Size, Int)> = [(0, start)]
+  while rides.min() is some((suspicion, at)) {
+    reached.add(at)
+    rider = Villager { ..villager, suspicion, limit: Size.largest(), status: :aboard }
+    for next in [at - 9, at - 1, at + 1, at + 9] {
+      if reached.has(next) or open_lane(empty, at, next) is none { continue }
+      after = rider_after(empty, rider, at, next)
+      if after.status == :gone(:ducked) { return after.suspicion }
+      if after.status is :aboard { rides.push((after.suspicion, next)) }
+    }
+
+    rides.retain(ride => not reached.has(ride.1))
+  }
+
+  none
+}
+
 // The lanes once the horse has kicked at this junction.
 pub fn lanes_after_kick(glen: Glen, at: Int) -> List<Lane> {
   glen.lanes.map(lane => if is_gate_beside(lane, at) {

@@ -1,4 +1,5 @@
 import ./landscape
+import ./model
 import ./night { Night }
 import ./samples { small_glen }
 
@@ -10,9 +11,8 @@ test "in any glen, many villagers can be ridden straight to the loch, and some c
   glen = landscape.generate(edit rng)
   for _ in 0..100 {
     villager = make(0, glen, glen.loch, [], edit rng)
-    :waiting(start) = villager.status else panic("a newcomer waits")
     expect 1 <= villager.limit <= 9
-    if shore_detour(glen, start, villager.destination.at) <= villager.limit { easy += 1 }
+    if model.limit_needed(glen, villager) is some(needed) and needed <= villager.limit { easy += 1 }
   }
 
   expect 33 <= easy <= 95
