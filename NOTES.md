@@ -17,7 +17,8 @@
 - Five villagers are out at once, and the horse can carry them all, which the map shows as `♞A-E`. One who is waiting mounts as soon as the horse reaches their junction, and never tires of waiting.
 - A rider who reaches their destination gets down, and scores nothing. That counts as arriving even if the same turn passed their limit.
 - When a ride ends, a newcomer comes out after the next action, at a junction with no place, villager or horse.
-- A limit is from 1 to 9. It's set near the detour that the loch's shore would need, and sometimes falls short of it.
+- A limit is from 2 under to 4 over the suspicion that a ducking would need, but always from 1 to 9. That's reckoned as the gates stand when the villager comes out, with no flocks, and by a way that doesn't pass their destination.
+- A newcomer isn't bound for a place that they'd have to pass to reach the loch, unless every place is like that.
 - The horse starts in the loch. It has two ways in, and the horse may leave by either.
 - Lanes are 1 to 3 furlongs long. A gated lane is always 1, a junction has one gate at most, and only the horse moves gates.
 - Three flocks each move to a neighboring lane every five minutes, or turn around if none is free. They keep off gated lanes, the ways into the loch and each other. On the map, a flock hides its lane's length.

@@ -58,24 +58,33 @@ pub fn make(
   destination = glen.places.min_by(place => {
     is_near = grid.steps_between(start, place.at) < min_journey_steps
     is_popular = others.count(other => other.destination == place) >= full_party
-    (is_near, is_popular, (shore_detour(glen, start, place.at) - wanted).abs())
+    detour = shore_detour(glen, start, place.at)
+    (detour is none, is_near, is_popular, detour.map(extra => (extra - wanted).abs()) else 0)
   }) else panic("a glen has places")
 
+  // If every place stands in the way of the loch, no limit is enough.
+  needed = shore_detour(glen, start, destination.at) else max_limit
   Villager {
     name: rng.choice(names[slot]) else panic("each slot has names"),
     destination,
-    limit: (shore_detour(glen, start, destination.at) + rng.between(-2, 4)).clamp(1, max_limit),
+    limit: (needed + rng.between(-2, 4)).clamp(1, max_limit),
     status: :waiting(start),
   }
 }
 
 // How much longer a journey is by way of the loch's shore. The flocks will have moved on by then.
-fn shore_detour(glen: Glen, from: Junction, to: Junction) -> Int {
+// A rider gets down on reaching `to`, so this is none if there's no way round it to the shore.
+fn shore_detour(glen: Glen, from: Junction, to: Junction) -> Int? {
   open = Glen { ..glen, flocks: [] }.open_legs()
+  way_round = open.filter(leg => leg.to != to)
   shores = open.filter(leg => leg.from == glen.loch).map(leg => leg.to)
-  by_shore = shores.map(shore => furlongs(open, from, shore) + furlongs(open, shore, to)).min()
-    else panic("the loch has a shore")
-  by_shore - furlongs(open, from, to)
+  by_shore = shores.filter_map(shore => {
+    to_shore = try routes.distance(way_round, from, shore)
+    to_shore + furlongs(open, shore, to)
+  })
+
+  shortest = try by_shore.min()
+  shortest - furlongs(open, from, to)
 }
 
 fn furlongs(open: [Leg], from: Junction, to: Junction) -> Int {
