@@ -4,6 +4,15 @@ import ./players { Player }
 import ./samples { kirk, mill, rider, small_glen }
 
 fn night_at(horse: Junction, take villagers: List<Villager>) -> Night {
+  // These are the rules that Night claims of its villagers.
+  proved require every slot, villager in villagers {
+    is_content(villager)
+      and if villager.status is :waiting(at) {
+        newcomers.is_clear(at, small_glen(), horse)
+          and every other in villagers[..slot] { other.status != villager.status }
+      }
+  }
+
   Night { glen: small_glen(), horse, villagers, rng: random.new(1) }
 }
 
