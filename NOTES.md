@@ -2,11 +2,14 @@
 
 ## Open questions
 - **What is a rider's "first chance" to leave?** We take it to be the next junction on dry land. So the last lane, into the loch, gives none: whoever is still aboard at the shore gets a ducking.
-- **What if no route to a rider's destination is open?** A turn can't add to a route that isn't there, so we raise no suspicion until one opens.
+- **What if no route to a rider's destination is open?** A turn can't add to a route that isn't there, so we raise no suspicion until one opens. In random play that's about 7% of a rider's moves (night 8, key `d`), and the way to the loch is then free. We could instead judge the turn as if the flocks weren't there.
+- **Should a flock stop a gallop that has begun?** It doesn't, so the horse can run through one head-on (night 4, keys `aas`). The flock could instead wait for the horse to pass.
+- **Should every villager be worth collecting?** About 1 in 50 needs a limit of 12 or more to reach the loch, and gets 9. Only gates and flocks can make up the difference, and they may not. Such a villager could instead come out somewhere else.
+- **May a flock pen the horse in?** It can close the only lane out of a junction, and then the horse must graze until it leaves. In random play that has taken up to 20 minutes. Flocks could instead keep out of dead ends.
 
 ## Rules that must always hold
 1. A rider's suspicion rises by just the distance that my turn adds to their shortest open route, and by nothing else. It never falls.
-2. A rider never expects me to pass a shut gate, a flock or the loch, and I can't pass a shut gate or a flock either.
+2. A rider never expects me to pass a shut gate, a flock or the loch, and I can't set off into a shut gate or a flock either.
 3. A rider whose limit is passed hops off at the next junction. One who is at or under it stays on until their destination or the loch.
 4. I score one for each rider aboard at a splash, and nothing in any other way.
 5. What the screen says that a turn will do to each rider is what it does.

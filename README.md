@@ -35,13 +35,14 @@ These hold on every night, whatever the player does, unless the game crashes.
 **Riders**
 - The route that a rider expects is open, and no open route is shorter. It passes no shut gate and no flock, and doesn't enter the loch.
 - A turn on dry land raises a rider's suspicion by exactly what it adds to that route, as the lanes stood when the key was pressed. Following any shortest route adds nothing, and nor does kicking a gate or grazing. Suspicion never falls.
+- The lane into the loch raises no suspicion, and nor does any turn while a rider has no open route.
 - Nobody rides on past their limit. Nobody leaves within it, except at their destination or in the loch.
 - The score rises by the number of riders aboard at a splash, and in no other way.
 - A villager who is waiting stays put until the horse comes, and then mounts. Nobody waits at the loch, at a place, or where the horse or another villager is.
 - Five villagers are out at once. One whose ride has ended is replaced after the next action, by a newcomer with no suspicion and a limit from 1 to 9.
 
 **The horse**
-- A gallop goes along one lane in the direction asked, at a minute a furlong, and never passes a shut gate or a flock. Kicking and grazing take a minute, and leave the horse where it is.
+- A gallop goes along one lane in the direction asked, at a minute a furlong, and never sets off into a shut gate or a flock. A flock that enters the lane later doesn't stop it. Kicking and grazing take a minute, and leave the horse where it is.
 - A gallop is only refused if there's no lane, a shut gate or a flock that way, and a kick if there's no gate beside the horse. Grazing never is. An action that's refused changes nothing in the night.
 - No action hangs, and the night is over once 150 minutes have passed.
 
@@ -59,7 +60,7 @@ The proofs stop at the rules. They say nothing of the keys or the screen.
 - That no two lanes join the same pair of junctions. If two did, the proofs would let the horse pass a shut gate by the other lane.
 - That a glen has six places, three flocks, some gates and two ways into the loch.
 - That flocks keep apart, and only turn around when they can't go on.
-- How a newcomer's name, destination and limit are chosen.
+- How a newcomer's name and destination are chosen, that they have a way to the loch, and that their limit suits it.
 - That nothing crashes. Indexes and arithmetic are checked at run time, and so is that nobody acts after dawn.
 
 Whole nights of random play are also compared with a plain model of the rules, including the actions that are refused.
