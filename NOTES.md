@@ -1,11 +1,7 @@
 # Notes
 
 ## Open questions
-- **What is a rider's "first chance" to leave?** We take it to be the next junction on dry land. So the last lane, into the loch, gives none: whoever is still aboard at the shore gets a ducking.
-- **What if no route to a rider's destination is open?** A turn can't add to a route that isn't there, so we raise no suspicion until one opens. In random play that's about 7% of a rider's moves (night 8, key `d`), and the way to the loch is then free. We could instead judge the turn as if the flocks weren't there.
-- **Should a flock stop a gallop that has begun?** It doesn't, so the horse can run through one head-on (night 4, keys `aas`). The flock could instead wait for the horse to pass.
-- **Should every villager be worth collecting?** About 1 in 50 needs a limit of 12 or more to reach the loch, and gets 9. Only gates and flocks can make up the difference, and they may not. Such a villager could instead come out somewhere else.
-- **May a flock pen the horse in?** It can close the only lane out of a junction, and then the horse must graze until it leaves. In random play that has taken up to 20 minutes. Flocks could instead keep out of dead ends.
+None.
 
 ## Rules that must always hold
 1. A rider's suspicion rises by just the distance that my turn adds to their shortest open route, and by nothing else. It never falls.
@@ -19,6 +15,8 @@
 ## Other rules
 - Five villagers are out at once, and the horse can carry them all, which the map shows as `♞A-E`. One who is waiting mounts as soon as the horse reaches their junction, and never tires of waiting.
 - A rider who reaches their destination gets down, and scores nothing. That counts as arriving even if the same turn passed their limit.
+- A rider's first chance to leave is the next dry junction. The lane into the loch gives none, so whoever is still aboard at the shore can be ducked.
+- A turn adds nothing to a rider's suspicion while they have no open route.
 - When a ride ends, a newcomer comes out after the next action, at a junction with no place, villager or horse.
 - A limit is from 2 under to 4 over the suspicion that a ducking would need, but always from 1 to 9. That's reckoned as the gates stand when the villager comes out, with no flocks, and by a way that doesn't pass their destination.
 - A newcomer isn't bound for a place that they'd have to pass to reach the loch, unless every place is like that.
@@ -26,6 +24,7 @@
 - Lanes are 1 to 3 furlongs long. A gated lane is always 1, a junction has one gate at most, and only the horse moves gates.
 - Three flocks each move to a neighboring lane every five minutes, or turn around if none is free. They keep off gated lanes, the ways into the loch and each other. On the map, a flock hides its lane's length.
 - A turn is judged before the flocks move, and a flock never stops a gallop that has begun.
+- A flock may pen the horse in, which must then wait for it to leave.
 - The table shows `?` for a distance when no route is open.
 - A lane that's begun before dawn is finished. Riders who are still aboard at dawn score nothing.
 - A night's number is from 0 to 4294967295. The same number and the same keys give the same game.
