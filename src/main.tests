@@ -27,6 +27,21 @@ test "q quits, and the terminal is put back" {
   expect last_screen().contains("A Perfectly Ordinary Horse")
 }
 
+test "before the first action, q quits at once and prints the score" {
+  run_as_written()
+  Env.arguments = ["--night", "1"]
+  Stdin.after(1s, "\rq")
+  expect main() == 0 and Stdout.out.ends_with("Night 1: you ducked 0 villagers.\n")
+}
+
+test "a night goes on after a stray q, until y answers the question" {
+  run_as_written()
+  Env.arguments = ["--night", "1"]
+  Stdin.after(1s, each("\radqaqq", "\raqqd"))
+  Stdin.after(2s, "qy")
+  expect main() == 0 and Stdout.out.ends_with("Night 1: you ducked 1 villager.\n")
+}
+
 test "Ctrl-C isn't a success" {
   run_as_written()
   Stdin.after(1s, "\x03")

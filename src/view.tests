@@ -82,6 +82,18 @@ test "q quits on a screen of any size" (columns: u8, rows: u8, shows_help: Bool)
   expect session.has_quit()
 }
 
+const quit_question = "Quit before dawn?"
+
+test "once the night has begun, q asks first, and a stray key only withdraws the question" {
+  expect screen_after("adq").contains(quit_question)
+  expect screen_after(each("adqa", "adqaqq")) == screen_after("ad")
+}
+
+test "q asks on the help page too, and staying goes back to that page" {
+  expect screen_after("g?q").contains(quit_question)
+  expect screen_after("g?qn") == screen_after("g?")
+}
+
 test "a splash throws up spray, which settles by itself" {
   var app = App.new(1), session = ui.Session.new((80, 24))
   session.send_keys("ad")
