@@ -42,9 +42,10 @@ test "a night goes on after a stray q, until y answers the question" {
   expect main() == 0 and Stdout.out.ends_with("Night 1: you ducked 1 villager.\n")
 }
 
-test "Ctrl-C isn't a success" {
+test "Ctrl-C always ends the game at once, and isn't a success" {
   run_as_written()
-  Stdin.after(1s, "\x03")
+  keys: Text = each("", "\rg", "\rgq", "\rg?q", "\r" + "g".repeat(150))
+  Stdin.after(1s, "{keys}\x03")
   expect main() == 130
 }
 

@@ -1,6 +1,6 @@
 // A Session runs the view with no terminal. On night 1, Chrissie waits just west of the loch.
 import random
-import extra/tui { Frame }
+import extra/tui { Frame, Mods }
 import ./night { Night }
 import ./players { Player }
 
@@ -92,6 +92,78 @@ test "once the night has begun, q asks first, and a stray key only withdraws the
 test "q asks on the help page too, and staying goes back to that page" {
   expect screen_after("g?q").contains(quit_question)
   expect screen_after("g?qn") == screen_after("g?")
+}
+
+// Whether the game has quit once these keys are typed.
+fn quits_after(keys: Str) -> Bool {
+  var app = App.new(1), session = ui.Session.new((80, 24))
+  session.send_keys(keys)
+  _ = render(edit session, edit app)
+  session.has_quit()
+}
+
+test "q quits at once before the first action and at dawn, and in between it takes a y" {
+  // There's no lane to the north and no gate to kick, so those keys don't begin the night.
+  expect quits_after(each("", "\t", "?", "w ", "g".repeat(150)) + "q")
+  under_way = each("g", "a?", "g".repeat(149))
+  expect not quits_after(under_way + "q") and quits_after(under_way + "qy")
+}
+
+test "while the terminal is too small, q quits at once, and y can't answer an unseen question" {
+  var app = App.new(1), session = ui.Session.new((80, 24))
+  session.send_keys(each("g", "g?", "gq"))
+  _ = render(edit session, edit app)
+  session.resize(each((79, 24), (80, 23), (0, 0)))
+  for key in ["y", "q"] {
+    session.send_keys(key)
+    _ = render(edit session, edit app)
+    expect session.has_quit() == (key == "q")
+  }
+}
+
+fn keyboard() -> List<Key> {
+  var keys: List<Key> = [:enter, :tab, :backspace, :escape, :up, :down, :left, :right]
+  keys.extend([:home, :end, :page_up, :page_down, :insert, :delete, :function(1), :char('é')])
+  for code in 32..127 { keys.push(:char(Char(u8(code)))) }
+  keys
+}
+
+test "no one key ends a night that's under way, and after q, any but y only withdraws it" {
+  var under_way = App.new(1), opening = ui.Session.new((80, 24))
+  opening.send_keys(each("a\t", "a?"))
+  screen = render(edit opening, edit under_way)
+
+  // Ctrl-C belongs to the event loop, so main.tests tries it.
+  (is_asked, mods) = (each(false, true), each(Mods.plain, :ctrl))
+  for key in keyboard().filter(key => (key, mods) != (:char('c'), :ctrl)) {
+    var app = copy under_way, session = ui.Session.new((80, 24))
+    if is_asked { session.send_keys("q") }
+    session.send_event(:key(key, mods))
+    after = render(edit session, edit app)
+    expect session.has_quit() == (is_asked and key == :char('y') and mods == :plain)
+    expect app.number == 1 and app.night.minute >= under_way.night.minute
+    if is_asked and not session.has_quit() { expect after == screen }
+  }
+}
+
+test "asking to quit, and then staying, changes nothing all night long" (seed: u32) {
+  var app = App.new(seed), session = ui.Session.new((80, 24)), rng = random.stream(seed, 1)
+  var unasked = copy app, unasked_session = ui.Session.new((80, 24))
+  answers = keyboard().filter(key => key != :char('y'))
+  while not app.night.is_over() {
+    if app.night.minute > 0 and rng.chance(0.2) {
+      session.send_keys("q")
+      expect render(edit session, edit app).contains(quit_question)
+      session.send_event(:key(answers[rng.below(answers.size)], :plain))
+    }
+
+    key = ["w", "a", "s", "d", " ", "g", "\t", "?"][rng.below(8)]
+    session.send_keys(key)
+    unasked_session.send_keys(key)
+    expect render(edit session, edit app) == render(edit unasked_session, edit unasked)
+  }
+
+  expect not session.has_quit()
 }
 
 test "a splash throws up spray, which settles by itself" {
