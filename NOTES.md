@@ -11,6 +11,7 @@ None.
 5. What the screen says that a turn will do to each rider is what it does.
 6. I'm never stuck: gates alone cut nowhere off, and every night ends.
 7. All through a night, the map shows the lanes, gates, flocks and people as they are, and the table and Tab show the shortest open routes.
+8. Asking to quit, and then staying, changes nothing in the night.
 
 ## Other rules
 - Five villagers are out at once, and the horse can carry them all, which the map shows as `♞A-E`. One who is waiting mounts as soon as the horse reaches their junction, and never tires of waiting.
@@ -29,4 +30,6 @@ None.
 - A lane that's begun before dawn is finished. Riders who are still aboard at dawn score nothing.
 - A night's number is from 0 to 4294967295. The same number and the same keys give the same game.
 - Nothing is saved. Quitting prints the night's number and score.
-- While the terminal is too small, the game waits and takes no moves.
+- A gallop or a kick that's refused isn't a night's first action, and nor is Tab or `?`, so `q` still quits at once after those.
+- Only a lowercase `y` confirms quitting. Every other key but Ctrl-C only withdraws the question, even Ctrl-Z. Pasted text doesn't answer it.
+- While the terminal is too small, the game waits and takes no moves, and `q` quits at once. A question about quitting waits too.

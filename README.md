@@ -17,7 +17,8 @@ It needs a UTF-8 terminal of at least 80 by 24.
 | `g` | Graze for a minute |
 | Tab | Show each villager's shortest open route in turn |
 | `?` | Explain the map's symbols |
-| `q` | Quit |
+| `q` | Quit. From your first action until dawn it asks first: `y` quits, and any other key only withdraws the question |
+| Ctrl-C | Quit at once |
 
 A turn raises a rider's suspicion by the distance that it adds to their shortest open route. Once it's past their limit, they hop off at the next junction. But they only count lanes that are open, so kick a gate shut or wait for a flock, and the road to the loch may become the honest one.
 

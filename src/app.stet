@@ -13,6 +13,7 @@ pub type App {
   // The slot of the villager whose route the map shows.
   pub readonly traced: Size? = none,
   pub shows_help: Bool = false,
+  pub asks_to_quit: Bool = false,
 
   // How many frames of a splash have been shown, while it lasts.
   pub readonly spray_age: Size? = none,

@@ -65,7 +65,7 @@ test "--night chooses the night" {
   run_as_written()
   Env.arguments = ["--night", "1"]
   Stdin.after(1s, "\ra")
-  Stdin.after(2s, "q")
+  Stdin.after(2s, "qy")
   expect main() == 0 and last_screen().contains("Chrissie climbs up")
   expect Stdout.out.ends_with("Night 1: you ducked 0 villagers.\n")
 }

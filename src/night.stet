@@ -69,6 +69,9 @@ pub fn Night.is_over(self) -> Bool {
   @minute >= minutes_till_dawn
 }
 
+// Whether the horse has acted, and dawn has yet to come.
+pub fn Night.is_under_way(self) -> Bool { @minute > 0 and not @is_over() }
+
 // A lane that's begun before dawn may be finished after it.
 pub fn Night.minutes_left(self) -> Size { max(minutes_till_dawn - @minute, 0) }
 

@@ -31,6 +31,7 @@ pub fn show(edit app: App) {
       ui.text(
         "This horse needs a terminal of {page_columns} by {page_rows}. Enlarge it, or press q."
       )
+      if ui.is_pressed(:char('q')) { ui.quit() }
     } else {
       margins = (Size((columns - page_columns) / 2), Size((rows - page_rows) / 2))
       ui.column(padding: margins, () => if app.shows_help {
@@ -38,10 +39,36 @@ pub fn show(edit app: App) {
       } else {
         game_page(edit app)
       })
+
+      offer_to_quit(edit app)
     }
   })
+}
 
-  if ui.is_pressed(:char('q')) { ui.quit() }
+// q lies beside keys that are used in play, so it asks first if there's a night to lose.
+fn offer_to_quit(edit app: App) {
+  if app.asks_to_quit {
+    quit_dialog(edit app)
+  } else if ui.is_pressed(:char('q')) {
+    if app.night.is_under_way() { app.asks_to_quit = true } else { ui.quit() }
+  }
+}
+
+fn quit_dialog(edit app: App) {
+  ui.dialog("quit", "Quit before dawn?", () => {
+    ui.label("This night won't be saved.", align: :center)
+    ui.label("y quit   any other key stay", style: palette.strong, align: :center)
+    ui.intercept_keys(event => {
+      match event {
+        :key(:char('c'), :ctrl) => return false  // The event loop ends the game at Ctrl-C.
+        :key(:char('y'), :plain) => ui.quit()
+        :key(_, _) => app.asks_to_quit = false
+        else => return false
+      }
+
+      true
+    })
+  })
 }
 
 fn help_page(edit app: App) {

@@ -1,5 +1,5 @@
 // Types into the built program, PROGRAM, on a terminal of its own, and checks what it draws.
-// It grazes through a whole night, and quits at dawn.
+// It grazes through a whole night, stays after a stray q, and quits at dawn.
 import exec
 import net
 import settings
@@ -32,6 +32,9 @@ fn main() {
   wait_for(terminal, edit screen, "Dawn in 150 min")
   terminal.add("g".bytes)
   wait_for(terminal, edit screen, "Dawn in 149 min")
+  terminal.add("q".bytes)
+  wait_for(terminal, edit screen, "Quit before dawn?")
+  terminal.add("n".bytes)
   terminal.add("g".repeat(149).bytes)
   wait_for(terminal, edit screen, "you ducked 0 villagers")
   terminal.add("q".bytes)
