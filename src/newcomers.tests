@@ -38,3 +38,8 @@ test "a newcomer still comes out if every place stands in the way of the loch" {
   villager = make(0, glen, glen.loch, [], edit rng)
   expect model.limit_needed(glen, villager) is none and 7 <= villager.limit <= 9
 }
+
+test "ducking night 1's fifth villager needs 11 at most" {
+  night = Night.new(1)
+  expect model.limit_needed(night.glen, night.villagers[4]) is some(needed) and needed <= 11
+}
