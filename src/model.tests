@@ -1,6 +1,6 @@
 // A slow, plain reading of the spec, which calls none of the game's code.
 import ./glen { Flock, Glen, Lane, Obstacle }
-import ./grid { Direction }
+import ./grid { Direction, Junction }
 import ./night { Action }
 import ./villager { Villager }
 
@@ -111,6 +111,24 @@ pub fn limit_needed(glen: Glen, villager: Villager) -> Int? {
   }
 
   none
+}
+
+// The junctions where a villager could wait, if nobody else were there.
+pub fn waiting_spots(glen: Glen) -> List<Junction> {
+  junctions = List.filled_by(45, at => Junction(at))
+  junctions.filter(at => {
+    at != glen.loch
+      and glen.places.all(place => place.at != at)
+      and glen.lanes.any(lane => lane.ends.0 == at or lane.ends.1 == at)
+  })
+}
+
+// Whether a villager who waits here could be given a destination that needs 11 at most.
+pub fn has_fair_destination(glen: Glen, at: Junction) -> Bool {
+  glen.places.any(destination => {
+    villager = Villager { name: "Ailsa", destination, limit: 9, status: :waiting(at) }
+    limit_needed(glen, villager) is some(needed) and needed <= 11
+  })
 }
 
 // The lanes once the horse has kicked at this junction.

@@ -1,8 +1,9 @@
-import ./glen { Place }
+import ./glen { Lane, Place }
 import ./landscape
 import ./model
 import ./night { Night }
-import ./samples { small_glen }
+import ./players { Player }
+import ./samples { rider, small_glen }
 
 expect shore_detour(small_glen(), 11, 9) == 0
 expect shore_detour(small_glen(), 1, 2) == 2
@@ -42,4 +43,67 @@ test "a newcomer still comes out if every place stands in the way of the loch" {
 test "ducking night 1's fifth villager needs 11 at most" {
   night = Night.new(1)
   expect model.limit_needed(night.glen, night.villagers[4]) is some(needed) and needed <= 11
+}
+
+// A limit is from 2 under to 4 over what a ducking needs. It may only fall further short if every
+// free junction and destination would need more than one digit allows.
+fn check_limit(newcomer: Villager, glen: Glen, horse: Junction, others: [Villager]) {
+  need = model.limit_needed(glen, newcomer)
+  if need is some(needed) {
+    expect (needed - 2).clamp(1, 9) <= newcomer.limit <= (needed + 4).clamp(1, 9)
+    if newcomer.limit >= needed - 2 { return }
+  } else {
+    expect glen.places.all(destination => {
+      model.limit_needed(glen, Villager { ..newcomer, destination }) is none
+    })
+  }
+
+  for at in model.waiting_spots(glen) {
+    is_taken = at == horse or others.any(other => other.status == :waiting(at))
+    expect is_taken or not model.has_fair_destination(glen, at)
+  }
+}
+
+test "each newcomer has a way to the loch, and a limit near what it needs" (seed: u32) {
+  var night = Night.new(seed), rng = random.stream(seed, 1)
+  for slot, villager in night.villagers {
+    check_limit(villager, night.glen, night.horse, night.villagers[..slot])
+  }
+
+  while not night.is_over() {
+    before = copy night
+    night.act(Player.keen.choose(night, edit rng)) catch _ { continue }
+    for slot, was in before.villagers {
+      if was.status is not :gone(_) { continue }
+      others = night.villagers[..slot] + before.villagers[slot..]
+      check_limit(night.villagers[slot], night.glen, night.horse, others)
+    }
+  }
+}
+
+// One road, on which a ducking needs 18 from junction 1, 12 from 2, 6 from 3 and nothing from 4.
+//
+//     0 Kirk ─3─ 1 ─3─ 2 ─3─ 3 ─3─ 4 ─3─ 5 loch
+fn long_road() -> Glen {
+  lanes = List.filled_by(5, at => Lane { ends: (Junction(at), Junction(at + 1)), length: 3 })
+  Glen { lanes, loch: 5, places: [Place { name: "Kirk", at: 0 }] }
+}
+
+fn waiting_at(at: Junction) -> Villager {
+  Villager { ..rider("Blair", long_road().places[0], 1), status: :waiting(at) }
+}
+
+test "a newcomer finds the one free junction that needs 11 at most" {
+  var rng = random.new(each(1..=20))
+  expect make(0, long_road(), 4, [], edit rng).status == :waiting(3)
+  expect make(0, long_road(), 5, [waiting_at(3)], edit rng).status == :waiting(4)
+}
+
+test "if no free junction needs 11 at most, a newcomer may come out at any of them" {
+  var rng = random.new(1)
+  newcomers = List.filled_by(20, _ => make(0, long_road(), 4, [waiting_at(3)], edit rng))
+  for newcomer in newcomers { check_limit(newcomer, long_road(), 4, [waiting_at(3)]) }
+  for at in [1, 2] {
+    expect newcomers.any(newcomer => newcomer.status == :waiting(Junction(at)))
+  }
 }

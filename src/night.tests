@@ -176,26 +176,3 @@ test "a whole night of random actions follows the plain model, and ends" (seed: 
 
   expect night.is_over()
 }
-
-// A limit is from 2 under to 4 over what a ducking needs, as far as one digit allows.
-fn check_limit(glen: Glen, newcomer: Villager) {
-  if model.limit_needed(glen, newcomer) is some(needed) {
-    expect (needed - 2).clamp(1, 9) <= newcomer.limit <= (needed + 4).clamp(1, 9)
-  } else {
-    expect glen.places.all(destination => {
-      model.limit_needed(glen, Villager { ..newcomer, destination }) is none
-    })
-  }
-}
-
-test "each newcomer has a way to the loch, and a limit near what it needs" (seed: u32) {
-  var night = Night.new(seed), rng = random.stream(seed, 1)
-  for villager in night.villagers { check_limit(night.glen, villager) }
-  while not night.is_over() {
-    before = copy night
-    night.act(Player.keen.choose(night, edit rng)) catch _ { continue }
-    for slot, was in before.villagers {
-      if was.status is :gone(_) { check_limit(night.glen, night.villagers[slot]) }
-    }
-  }
-}
