@@ -12,6 +12,7 @@ None.
 6. I'm never stuck: gates alone cut nowhere off, and every night ends.
 7. All through a night, the map shows the lanes, gates, flocks and people as they are, and the table and Tab show the shortest open routes.
 8. Asking to quit, and then staying, changes nothing in the night.
+9. Each newcomer's limit is at most 2 under what ducking them needs, whenever any free junction and destination allow that.
 
 ## Other rules
 - Five villagers are out at once, and the horse can carry them all, which the map shows as `♞A-E`. One who is waiting mounts as soon as the horse reaches their junction, and never tires of waiting.
@@ -20,7 +21,8 @@ None.
 - A turn adds nothing to a rider's suspicion while they have no open route.
 - When a ride ends, a newcomer comes out after the next action, at a junction with no place, villager or horse.
 - A limit is from 2 under to 4 over the suspicion that a ducking would need, but always from 1 to 9. That's reckoned as the gates stand when the villager comes out, with no flocks, and by a way that doesn't pass their destination.
-- A newcomer isn't bound for a place that they'd have to pass to reach the loch, unless every place is like that.
+- A newcomer who would need more than 11, or would have to pass their destination to reach the loch, gets a free junction and a destination that need 11 at most. Like any other, they prefer a place that's at least three steps away on the grid, and then one that fewer than two others are bound for. After that, they come out as near as they can to where they would have.
+- If no free junction has such a destination, a newcomer comes out at any of them. Even then they aren't bound for a place that they'd have to pass to reach the loch, unless every place is like that.
 - The horse starts in the loch. It has two ways in, and the horse may leave by either.
 - Lanes are 1 to 3 furlongs long. A gated lane is always 1, a junction has one gate at most, and only the horse moves gates.
 - Three flocks each move to a neighboring lane every five minutes, or turn around if none is free. They keep off gated lanes, the ways into the loch and each other. On the map, a flock hides its lane's length.

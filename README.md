@@ -22,6 +22,8 @@ It needs a UTF-8 terminal of at least 80 by 24.
 
 A turn raises a rider's suspicion by the distance that it adds to their shortest open route. Once it's past their limit, they hop off at the next junction. But they only count lanes that are open, so kick a gate shut or wait for a flock, and the road to the loch may become the honest one.
 
+A newcomer can be ducked for a suspicion of 11 at most, and their limit is at most 2 under what it takes. That's reckoned as the gates stand when they come out, and without the flocks. Only if no free junction has a destination that needs 11 at most may a newcomer need more, and their limit still stops at 9.
+
 The table below the map says how far each rider has to go, and what each turn would do to them:
 
       Villager   Bound for   Suspicion/limit  ←        ↑ 2 min  ↓ 1 min  → 1 min

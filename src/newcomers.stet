@@ -1,6 +1,6 @@
 // Makes up the villagers who come out to wait for a ride.
 import random { Rng }
-import ./glen { Glen }
+import ./glen { Glen, Place }
 import ./grid { Junction }
 import ./routes { Leg }
 import ./villager { Villager }
@@ -19,10 +19,21 @@ pub const slot_count = names.size
 
 // A limit is one digit.
 const max_limit = 9
+
+// How far a limit may fall short of what a ducking needs, for gates and flocks to make up.
+const max_shortfall = 2
+
 const min_journey_steps = 3
 
 // Once this many are bound for one place, a newcomer prefers another.
 const full_party = 2
+
+// A ride that a newcomer might ask for. `needed` is the suspicion that a ducking would raise, or
+// none if the destination stands in the way of the loch.
+type Journey { start: Junction, destination: Place, needed: Int? }
+
+// Whether a limit can come close enough to what a ducking needs.
+fn is_fair(needed: Int?) -> Bool { needed is some(need) and need <= max_limit + max_shortfall }
 
 // Whether a villager is as they should be when they first come out.
 pub spec fn is_newcomer(villager: Villager, glen: Glen) -> Bool {
@@ -50,26 +61,46 @@ pub fn make(
   claim every other in others { other.status != result.status }
 
   free = grid.junctions().filter(at => at != horse and is_free(glen, others, at))
-  start = rng.choice(free) else panic("there are more junctions than villagers")
+  drawn = rng.choice(free) else panic("there are more junctions than villagers")
 
   // A ride is dull if it passes the loch anyway, and hopeless if it goes nowhere near. So aim for a
   // middling detour, and set the limit close to it. A limit that falls short calls for a trick.
   wanted = rng.between(2, 7)
-  destination = glen.places.min_by(place => {
-    is_near = grid.steps_between(start, place.at) < min_journey_steps
-    is_popular = others.count(other => other.destination == place) >= full_party
-    detour = shore_detour(glen, start, place.at)
-    (detour is none, is_near, is_popular, detour.map(extra => (extra - wanted).abs()) else 0)
-  }) else panic("a glen has places")
+  var journey =
+    best_of(journeys(glen, [drawn]), drawn, wanted, others) else panic("a glen has places")
+
+  // Other junctions are only tried when they have to be, so that a night's number keeps its game.
+  if not is_fair(journey.needed) {
+    fair = journeys(glen, free).filter(other => is_fair(other.needed))
+    if best_of(fair, drawn, wanted, others) is some(better) { journey = better }
+  }
 
   // If every place stands in the way of the loch, no limit is enough.
-  needed = shore_detour(glen, start, destination.at) else max_limit
+  needed = journey.needed else max_limit
   Villager {
     name: rng.choice(names[slot]) else panic("each slot has names"),
-    destination,
-    limit: (needed + rng.between(-2, 4)).clamp(1, max_limit),
-    status: :waiting(start),
+    destination: journey.destination,
+    limit: (needed + rng.between(-max_shortfall, 4)).clamp(1, max_limit),
+    status: :waiting(journey.start),
   }
+}
+
+// From each of these junctions to each place.
+fn journeys(glen: Glen, starts: [Junction]) -> List<Journey> {
+  starts.flat_map(start => glen.places.map(destination => {
+    Journey { start, destination, needed: shore_detour(glen, start, destination.at) }
+  }))
+}
+
+// The journey that best suits a newcomer who would start at `drawn`, with a detour of `wanted`.
+fn best_of(choices: [Journey], drawn: Junction, wanted: Int, others: [Villager]) -> Journey? {
+  choices.min_by(journey => {
+    is_near = grid.steps_between(journey.start, journey.destination.at) < min_journey_steps
+    is_popular = others.count(other => other.destination == journey.destination) >= full_party
+    steps_away = grid.steps_between(drawn, journey.start)
+    mismatch = journey.needed.map(need => (need - wanted).abs()) else 0
+    (journey.needed is none, is_near, is_popular, steps_away, mismatch)
+  })
 }
 
 // How much longer a journey is by way of the loch's shore. The flocks will have moved on by then.
