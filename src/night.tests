@@ -201,3 +201,14 @@ test "nights 1, 2, 4 and 8 keep their glens" {
   checksums = [1, 2, 4, 8].map(number => Int(crc.crc32(0, "{Night.new(number).glen}")))
   expect checksums == [2528464184, 463803496, 1911188019, 133827440]
 }
+
+test "night 183's glen isn't hopeless, and is the same each time" {
+  night = Night.new(183)
+  spots = model.waiting_spots(night.glen)
+  expect spots.size == 38 and spots.count(at => model.has_fair_destination(night.glen, at)) >= 19
+  for villager in night.villagers {
+    expect model.limit_needed(night.glen, villager) is some(needed) and needed <= 11
+  }
+
+  expect Night.new(183).glen == night.glen
+}
