@@ -35,6 +35,13 @@ type Journey { start: Junction, destination: Place, needed: Int? }
 // Whether a limit can come close enough to what a ducking needs.
 fn is_fair(needed: Int?) -> Bool { needed is some(need) and need <= max_limit + max_shortfall }
 
+// Whether at least half of the junctions where a villager can wait have a fair journey.
+pub fn is_fair_glen(glen: Glen) -> Bool {
+  starts = grid.junctions().filter(at => is_free(glen, [], at))
+  fair = starts.count(at => glen.places.any(place => is_fair(shore_detour(glen, at, place.at))))
+  2 * fair >= starts.size
+}
+
 // Whether a villager is as they should be when they first come out.
 pub spec fn is_newcomer(villager: Villager, glen: Glen) -> Bool {
   villager.status is :waiting(_)

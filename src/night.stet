@@ -51,6 +51,7 @@ spec fn is_content(villager: Villager) -> Bool {
 pub fn Night.new(seed: Int) -> Night {
   claim terminates
   claim result.score == 0 and result.minute == 0 and result.horse == result.glen.loch
+  claim newcomers.is_fair_glen(result.glen)
   claim result.villagers.size == 5
   claim every villager in result.villagers { newcomers.is_newcomer(villager, result.glen) }
 

@@ -202,13 +202,31 @@ test "nights 1, 2, 4 and 8 keep their glens" {
   expect checksums == [2528464184, 463803496, 1911188019, 133827440]
 }
 
-test "night 183's glen isn't hopeless, and is the same each time" {
-  night = Night.new(183)
-  spots = model.waiting_spots(night.glen)
-  expect spots.size == 38 and spots.count(at => model.has_fair_destination(night.glen, at)) >= 19
+fn fair_spots(glen: Glen) -> Int {
+  model.waiting_spots(glen).count(at => model.has_fair_destination(glen, at))
+}
+
+// A night keeps the first glen that its number gives, unless that one falls short.
+fn check_dusk(number: Int) {
+  var rng = random.new(number)
+  (first, night) = (landscape.generate(edit rng), Night.new(number))
+  expect model.waiting_spots(night.glen).size == 38 and fair_spots(night.glen) >= 19
+  expect night.glen == first or fair_spots(first) < 19
+  expect Night.new(number).glen == night.glen
   for villager in night.villagers {
     expect model.limit_needed(night.glen, villager) is some(needed) and needed <= 11
   }
+}
 
-  expect Night.new(183).glen == night.glen
+test "night 183's glen isn't hopeless, and is the same each time" { check_dusk(183) }
+
+test "a glen with 18 fair junctions of 38 is replaced, and one with 19 is kept" {
+  (number, spots) = each((3457, 18), (11386, 19))
+  var rng = random.new(number)
+  expect fair_spots(landscape.generate(edit rng)) == spots
+  check_dusk(number)
+}
+
+test "at dusk, at least half of the junctions have a fair destination" (seed: u32) {
+  check_dusk(seed)
 }
