@@ -23,6 +23,7 @@ None.
 - A limit is from 2 under to 4 over the suspicion that a ducking would need, but always from 1 to 9. That's reckoned as the gates stand when the villager comes out, with no flocks, and by a way that doesn't pass their destination.
 - A newcomer who would need more than 11, or would have to pass their destination to reach the loch, gets a free junction and a destination that need 11 at most. Like any other, they prefer a place that's at least three steps away on the grid, and then one that fewer than two others are bound for. After that, they come out as near as they can to where they would have.
 - If no free junction has such a destination, a newcomer comes out at any of them. Even then they aren't bound for a place that they'd have to pass to reach the loch, unless every place is like that.
+- At dusk, at least half of the 38 junctions where a villager can wait have a destination that needs 11 at most. A night has the first such glen that its number gives.
 - The horse starts in the loch. It has two ways in, and the horse may leave by either.
 - Lanes are 1 to 3 furlongs long. A gated lane is always 1, a junction has one gate at most, and only the horse moves gates.
 - Three flocks each move to a neighboring lane every five minutes, or turn around if none is free. They keep off gated lanes, the ways into the loch and each other. On the map, a flock hides its lane's length.

@@ -11,6 +11,10 @@ import ./villager { Villager }
 const minutes_till_dawn = 150
 const minutes_per_flock_move = 5
 
+// About one glen in 160 isn't fair, so no night comes near this. It lets us prove that making a
+// night ends.
+const max_glens_tried = 100
+
 // A gallop takes a minute for each furlong, and the others take one minute.
 pub type Action = gallop(Direction) | kick_gate | graze
 
@@ -56,12 +60,21 @@ pub fn Night.new(seed: Int) -> Night {
   claim every villager in result.villagers { newcomers.is_newcomer(villager, result.glen) }
 
   var rng = random.new(seed), villagers = List<Villager>()
-  glen = landscape.generate(edit rng)
+  glen = fair_glen(edit rng)
   for slot in 0..newcomers.slot_count {
     villagers.push(newcomers.make(slot, glen, glen.loch, villagers, edit rng))
   }
 
   Night { horse: glen.loch, glen, villagers, rng }
+}
+
+fn fair_glen(edit rng: Rng) -> Glen {
+  for _ in 0..max_glens_tried {
+    glen = landscape.generate(edit rng)
+    if newcomers.is_fair_glen(glen) { return glen }
+  }
+
+  panic("nearly every glen is fair")
 }
 
 pub fn Night.is_over(self) -> Bool {
