@@ -70,6 +70,15 @@ test "--night chooses the night" {
   expect Stdout.out.ends_with("Night 1: you ducked 0 villagers.\n")
 }
 
+test "Tab names a villager even under NO_COLOR" {
+  run_as_written()
+  Env.arguments = ["--night", "1"]
+  Env.vars["NO_COLOR"] = "1"
+  Stdin.after(1s, "\r\t\t")
+  Stdin.after(2s, "q")
+  expect main() == 0 and last_screen().contains("Bridie's route to the Kirk")
+}
+
 test "a night's number has to be in range" {
   Env.arguments = ["--night", each("dark", "-1", "4294967296")]
   expect main() == 2

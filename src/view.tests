@@ -61,6 +61,23 @@ test "Tab shows the route that each villager expects, and then none" {
   expect screen_after("\t".repeat(6)) == screen_after("")
 }
 
+test "Tab names the villager and their destination" {
+  expect screen_after("\t\t").contains("Bridie's route to the Kirk")
+  expect not screen_after("\t".repeat(6)).contains("route to")
+}
+
+test "Tab says if a villager has no open route" {
+  var app = App.new(8), session = ui.Session.new((80, 24))
+  session.send_keys("\t")
+  screen = render(edit session, edit app)
+  expect screen.contains("Angus has no open route to the Kirk")
+  expect not screen.contains("━") and not screen.contains("┃")
+}
+
+test "Tab says if a villager's ride has ended" {
+  expect screen_after("\t\t\t" + each("ad", "as")).contains("Chrissie's ride to the Kirk has ended")
+}
+
 test "the help fits on the screen, and the game waits behind it" {
   expect screen_after("?").contains("Press Enter") and not screen_after("?").contains("…")
   expect screen_after("a?dg" + each("\r", " ", "?")) == screen_after("a")
