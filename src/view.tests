@@ -1,6 +1,7 @@
 // A Session runs the view with no terminal. On night 1, Chrissie waits just west of the loch.
 import random
 import extra/tui { Frame, Mods }
+import ./model
 import ./night { Night }
 import ./players { Player }
 
@@ -76,6 +77,12 @@ test "Tab says if a villager has no open route" {
 
 test "Tab says if a villager's ride has ended" {
   expect screen_after("\t\t\t" + each("ad", "as")).contains("Chrissie's ride to the Kirk has ended")
+}
+
+test "no dialog hides whose route the map shows" {
+  var app = App.new(1), session = ui.Session.new(each((80, 24), (81, 25), (120, 40)))
+  session.send_keys("\t" + each("gq", "g".repeat(150)))
+  expect render(edit session, edit app).contains("Angus's route to the Mill")
 }
 
 test "the help fits on the screen, and the game waits behind it" {
@@ -217,6 +224,20 @@ fn keys_for(action: Action) -> List<Text> {
 
 fn trimmed_lines(text: Str) -> List<Text> { text.lines().map(line => copy line.trim()) }
 
+// What the screen should say of the villager whom Tab has chosen.
+fn plain_caption(night: Night, traced: Size?) -> Text {
+  slot = traced else return ""
+  villager = night.villagers[slot]
+  (name, place) = (villager.name, villager.destination.name)
+  match model.distance_left(night.glen, villager, night.horse) {
+    _ if villager.status is :gone(_) => "{name}'s ride to the {place} has ended"
+    some(_) => "{name}'s route to the {place}"
+    none => "{name} has no open route to the {place}"
+  }
+}
+
+fn traced_after(tabs: Int) -> Size? { Size.of(tabs % 6 - 1) }
+
 // The map and the table have tests of their own, so this checks that the screen has them whole.
 fn check_board(screen: Str, night: Night, traced: Size?) {
   lines = trimmed_lines(screen)
@@ -226,6 +247,7 @@ fn check_board(screen: Str, night: Night, traced: Size?) {
   var frame = Frame.new((78, 13))
   map.draw(edit frame, night, traced)
   expect lines[1..14] == trimmed_lines(frame.text())
+  expect lines[14] == plain_caption(night, traced)
 
   var session = ui.Session.new((78, 6))
   shown = session.render((edit provider) => with ui.View = edit provider { roster.show(night) })
@@ -241,13 +263,14 @@ test "each key does its action, and the screen keeps up, all night long" (seed: 
       tabs += 1
     }
 
-    traced = if tabs % 6 == 0 { none } else { Size.of(tabs % 6 - 1) }
-    check_board(render(edit session, edit app), night, traced)
+    check_board(render(edit session, edit app), night, traced_after(tabs))
     action = Player.keen.choose(night, edit rng)
     night.act(action) catch _ {}
     session.send_keys(rng.choice(keys_for(action)) else panic("each action has a key"))
     while render(edit session, edit app).contains("°") { session.advance(spray_frame_time) }
   }
 
-  expect render(edit session, edit app).contains("Night {seed}: you ducked {night.score} villager")
+  at_dawn = render(edit session, edit app)
+  expect at_dawn.contains("Night {seed}: you ducked {night.score} villager")
+  expect at_dawn.contains(plain_caption(night, traced_after(tabs)))
 }
