@@ -30,6 +30,7 @@ None.
 - A turn is judged before the flocks move, and a flock never stops a gallop that has begun.
 - A flock may pen the horse in, which must then wait for it to leave.
 - The table shows `?` for a distance when no route is open.
+- When the villager whom Tab has chosen is replaced, Tab names and shows the newcomer. At dawn the name moves to the bottom line, clear of the score.
 - A lane that's begun before dawn is finished. Riders who are still aboard at dawn score nothing.
 - A night's number is from 0 to 4294967295. The same number and the same keys give the same game.
 - Nothing is saved. Quitting prints the night's number and score.

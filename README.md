@@ -15,7 +15,7 @@ It needs a UTF-8 terminal of at least 80 by 24.
 | arrows, `wasd` or `hjkl` | Gallop to the next junction, which takes a minute for each furlong |
 | Space | Kick the gate beside you open or shut, which takes a minute |
 | `g` | Graze for a minute |
-| Tab | Show each villager's shortest open route in turn |
+| Tab | Show each villager's shortest open route in turn. A line below the map names them and their destination, and says if no route is open or their ride has ended |
 | `?` | Explain the map's symbols |
 | `q` | Quit. From your first action until dawn it asks first: `y` quits, and any other key only withdraws the question |
 | Ctrl-C | Quit at once |

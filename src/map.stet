@@ -99,9 +99,7 @@ fn draw_lane(edit frame: Frame, glen: Glen, lane: Lane) {
 }
 
 fn draw_route(edit frame: Frame, night: Night, slot: Size) {
-  villager = night.villagers[slot]
-  from = night.whereabouts(villager) else return
-  route = routes.shortest(night.glen.open_legs(), from, villager.destination.at) else return
+  route = night.route_of(night.villagers[slot]) else return
   for leg in route {
     draw_line(edit frame, (leg.from, leg.to), "━", "┃", palette.villager(slot))
   }

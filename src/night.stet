@@ -104,6 +104,11 @@ pub fn Night.whereabouts(self, villager: Villager) -> Junction? {
   }
 }
 
+// A villager's shortest open route. Returns none if no route is open, or their ride has ended.
+pub fn Night.route_of(self, villager: Villager) -> List<Leg>? {
+  routes.shortest(@glen.open_legs(), try @whereabouts(villager), villager.destination.at)
+}
+
 // The villagers as they'd be after a gallop this way. Fails with whatever is in the way.
 pub fn Night.forecast(self, direction: Direction) -> List<Villager> {
   claim if succeeds {

@@ -113,13 +113,31 @@ fn board(app: App) {
     if app.spray_age is some(age) { map.draw_spray(edit frame, app.night.glen.loch, age) }
   })
 
-  ui.label("")
+  // The dawn dialog covers the row below the map, so the caption then moves to the bottom line.
+  ui.column(height: :fixed(1), () => if not app.night.is_over() { route_caption(app) })
   roster.show(app.night)
   ui.column(height: :fixed(2), () => ui.text(app.news))
-  ui.label(
-    "←↑↓→ gallop   Space kick gate   g graze   Tab routes   ? help   q quit",
-    style: palette.faint,
-  )
+  if app.night.is_over() and app.traced is not none {
+    route_caption(app)
+  } else {
+    ui.label(
+      "←↑↓→ gallop   Space kick gate   g graze   Tab routes   ? help   q quit",
+      style: palette.faint,
+    )
+  }
+}
+
+fn route_caption(app: App) {
+  slot = app.traced else return
+  villager = app.night.villagers[slot]
+  (name, place) = (villager.name, villager.destination.name)
+  caption = match app.night.route_of(villager) {
+    some(_) => "{name}'s route to the {place}"
+    none if villager.status is :gone(_) => "{name}'s ride to the {place} has ended"
+    none => "{name} has no open route to the {place}"
+  }
+
+  ui.label(caption, style: palette.villager(slot))
 }
 
 fn heading(app: App) {
