@@ -52,6 +52,11 @@ test "dawn brings the score, and r plays the same night again" {
   expect screen_after(whole_night + "n").contains("Ducked 0   Sheep move in 5   Dawn in 150 min")
 }
 
+test "at dawn, the bottom line offers n, r and q, and no other key" {
+  lines = trimmed_lines(screen_after("g".repeat(150)))
+  expect lines[23] == "n new night   r same night   q quit"
+}
+
 test "a night can't be thrown away by a stray key" {
   expect screen_after("ad" + each("n", "r")) == screen_after("ad")
 }
