@@ -195,6 +195,49 @@ test "asking to quit, and then staying, changes nothing all night long" (seed: u
   expect not session.has_quit()
 }
 
+// Each entry on the bottom line begins with the name of its keys.
+fn offered_keys(screen: Str) -> List<Key> {
+  entries = trimmed_lines(screen)[23].split_text("   ").list()
+  entries.flat_map(entry => keys_named(entry.trim().cut(' ').0))
+}
+
+fn keys_named(name: Str) -> List<Key> {
+  match name {
+    "←↑↓→" => [:left, :up, :down, :right]
+    "Space" => [:char(' ')]
+    "Tab" => [:tab]
+    _ if name.size == 1 => [:char(Char(name[0]))]
+    else => []
+  }
+}
+
+// The keys that change the screen or quit, once `typed` has been.
+fn working_keys(typed: Str) -> List<Key> {
+  var before = App.new(1), opening = ui.Session.new((80, 24))
+  opening.send_keys(typed)
+  screen = render(edit opening, edit before)
+  keyboard().filter(key => {
+    var app = copy before, session = ui.Session.new((80, 24))
+    session.send_event(:key(key, :plain))
+    render(edit session, edit app) != screen or session.has_quit()
+  })
+}
+
+test "before dawn, each key that the bottom line offers works" {
+  typed = each("", "a\t")
+  (offered, working) = (offered_keys(screen_after(typed)), working_keys(typed))
+  expect offered.size == 9 and offered.all(key => working.has(key))
+}
+
+test "at dawn, the bottom line offers just the keys that work" {
+  typed = each("", "\t") + "g".repeat(150)
+  expect Set.of(offered_keys(screen_after(typed))) == Set.of(working_keys(typed))
+}
+
+test "while the game asks about quitting, the bottom line offers no moves" {
+  expect offered_keys(screen_after("gq")) == [:char('y')]
+}
+
 test "a splash throws up spray, which settles by itself" {
   var app = App.new(1), session = ui.Session.new((80, 24))
   session.send_keys("ad")
