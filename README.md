@@ -19,6 +19,7 @@ It needs a UTF-8 terminal of at least 80 by 24.
 | `?` | Explain the map's symbols |
 | `q` | Quit. From your first action until dawn it asks first: `y` quits, and any other key only withdraws the question |
 | Ctrl-C | Quit at once |
+| `n`, `r` | At dawn, play a new night, or the same one again |
 
 A turn raises a rider's suspicion by the distance that it adds to their shortest open route. Once it's past their limit, they hop off at the next junction. But they only count lanes that are open, so kick a gate shut or wait for a flock, and the road to the loch may become the honest one.
 

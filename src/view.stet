@@ -12,6 +12,7 @@ import ./roster
 const page_columns = 80
 const page_rows = 24
 const spray_frame_time = 90ms
+const quit_hints = "y quit   any other key stay"
 
 const closing_keys: List<Key> = [:enter, :escape, :char(' '), :char('?')]
 
@@ -57,7 +58,7 @@ fn offer_to_quit(edit app: App) {
 fn quit_dialog(edit app: App) {
   ui.dialog("quit", "Quit before dawn?", () => {
     ui.label("This night won't be saved.", align: :center)
-    ui.label("y quit   any other key stay", style: palette.strong, align: :center)
+    ui.label(quit_hints, style: palette.strong, align: :center)
     ui.intercept_keys(event => {
       match event {
         :key(:char('c'), :ctrl) => return false  // The event loop ends the game at Ctrl-C.
@@ -117,14 +118,16 @@ fn board(app: App) {
   ui.column(height: :fixed(1), () => if not app.night.is_over() { route_caption(app) })
   roster.show(app.night)
   ui.column(height: :fixed(2), () => ui.text(app.news))
-  if app.night.is_over() and app.traced is not none {
-    route_caption(app)
-  } else {
-    ui.label(
-      "←↑↓→ gallop   Space kick gate   g graze   Tab routes   ? help   q quit",
-      style: palette.faint,
-    )
-  }
+  ui.row(() => {
+    ui.label(key_hints(app), style: palette.faint, width: :fill)
+    if app.night.is_over() { route_caption(app) }
+  })
+}
+
+fn key_hints(app: App) -> Str {
+  if app.asks_to_quit { return quit_hints }
+  if app.night.is_over() { return "n new night   r same night   q quit" }
+  "←↑↓→ gallop   Space kick gate   g graze   Tab routes   ? help   q quit"
 }
 
 fn route_caption(app: App) {

@@ -90,6 +90,13 @@ test "no dialog hides whose route the map shows" {
   expect render(edit session, edit app).contains("Angus's route to the Mill")
 }
 
+test "the longest caption fits beside the keys at dawn" {
+  var app = App.new(73), session = ui.Session.new((80, 24))
+  session.send_keys("\t\t\t" + "g".repeat(150))
+  expect trimmed_lines(render(edit session, edit app))[23]
+    == "n new night   r same night   q quit    Catriona has no open route to the Forge"
+}
+
 test "the help fits on the screen, and the game waits behind it" {
   expect screen_after("?").contains("Press Enter") and not screen_after("?").contains("…")
   expect screen_after("a?dg" + each("\r", " ", "?")) == screen_after("a")
