@@ -185,17 +185,18 @@ test "no one key ends a night that's under way, and after q, any but y only with
 test "asking to quit, and then staying, changes nothing all night long" (seed: u32) {
   var app = App.new(seed), session = ui.Session.new((80, 24)), rng = random.stream(seed, 1)
   var unasked = copy app, unasked_session = ui.Session.new((80, 24))
+  playing_keys = ["w", "a", "s", "d", " ", "g", "\t", "?"]
   answers = keyboard().filter(key => key != :char('y'))
   while not app.night.is_over() {
-    if app.night.minute > 0 and rng.chance(0.2) {
+    if app.night.minute > 0 {
       session.send_keys("q")
       expect render(edit session, edit app).contains(quit_question)
       session.send_event(:key(answers[rng.below(answers.size)], :plain))
     }
 
-    key = ["w", "a", "s", "d", " ", "g", "\t", "?"][rng.below(8)]
-    session.send_keys(key)
-    unasked_session.send_keys(key)
+    keys = List.filled_by(rng.below(20), _ => playing_keys[rng.below(playing_keys.size)]).join("")
+    session.send_keys(keys)
+    unasked_session.send_keys(keys)
     expect render(edit session, edit app) == render(edit unasked_session, edit unasked)
   }
 
