@@ -33,7 +33,12 @@ const full_party = 2
 type Journey { start: Junction, destination: Place, needed: Int? }
 
 // Whether a limit can come close enough to what a ducking needs.
-fn is_fair(needed: Int?) -> Bool { needed is some(need) and need <= max_limit + max_shortfall }
+fn is_fair(needed: Int?) -> Bool {
+  // The claims about limits and glens rest on this, so it has one of its own.
+  claim result == (needed is some(need) and need <= 11)
+
+  needed is some(need) and need <= max_limit + max_shortfall
+}
 
 // Whether at least half of the junctions where a villager can wait have a fair journey.
 pub fn is_fair_glen(glen: Glen) -> Bool {
@@ -67,7 +72,22 @@ pub fn make(
   claim result.status is :waiting(at) and is_clear(at, glen, horse)
   claim every other in others { other.status != result.status }
 
+  // If any free junction has a fair journey, the limit is at most 2 under what a ducking needs.
+  claim every at: Junction {
+    every place in glen.places {
+      if at != horse and is_free(glen, others, at) and is_fair(shore_detour(glen, at, place.at)) {
+        result.status is :waiting(start)
+          and shore_detour(glen, start, result.destination.at) is some(need)
+          and result.limit >= need - 2
+      }
+    }
+  }
+
   free = grid.junctions().filter(at => at != horse and is_free(glen, others, at))
+  prove every at: Junction {
+    if at != horse and is_free(glen, others, at) { grid.junctions()[at] == at and free.has(at) }
+  }
+
   drawn = rng.choice(free) else panic("there are more junctions than villagers")
 
   // A ride is dull if it passes the loch anyway, and hopeless if it goes nowhere near. So aim for a
@@ -79,6 +99,14 @@ pub fn make(
   // Other junctions are only tried when they have to be, so that a night's number keeps its game.
   if not is_fair(journey.needed) {
     fair = journeys(glen, free).filter(other => is_fair(other.needed))
+    prove every at in free {
+      every place in glen.places {
+        if shore_detour(glen, at, place.at) returns need {
+          if is_fair(need) { not fair.is_empty() }
+        }
+      }
+    }
+
     if best_of(fair, drawn, wanted, others) is some(better) { journey = better }
   }
 
@@ -92,8 +120,23 @@ pub fn make(
   }
 }
 
+spec fn is_journey(journey: Journey, glen: Glen, starts: [Junction]) -> Bool {
+  starts.has(journey.start) and glen.places.has(journey.destination)
+}
+
 // From each of these junctions to each place.
 fn journeys(glen: Glen, starts: [Junction]) -> List<Journey> {
+  claim every journey in result { is_journey(journey, glen, starts) }
+  claim every journey in result {
+    journey.needed == shore_detour(glen, journey.start, journey.destination.at)
+  }
+
+  claim every start in starts {
+    every place in glen.places {
+      any journey in result { journey.start == start and journey.destination == place }
+    }
+  }
+
   starts.flat_map(start => glen.places.map(destination => {
     Journey { start, destination, needed: shore_detour(glen, start, destination.at) }
   }))
@@ -101,6 +144,8 @@ fn journeys(glen: Glen, starts: [Junction]) -> List<Journey> {
 
 // The journey that best suits a newcomer who would start at `drawn`, with a detour of `wanted`.
 fn best_of(choices: [Journey], drawn: Junction, wanted: Int, others: [Villager]) -> Journey? {
+  claim if result is some(best) { choices.has(best) } else { choices.is_empty() }
+
   choices.min_by(journey => {
     is_near = grid.steps_between(journey.start, journey.destination.at) < min_journey_steps
     is_popular = others.count(other => other.destination == journey.destination) >= full_party
