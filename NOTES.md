@@ -13,6 +13,7 @@ None.
 7. All through a night, the map shows the lanes, gates, flocks and people as they are, and the table and Tab show the shortest open routes.
 8. Asking to quit, and then staying, changes nothing in the night.
 9. Each newcomer's limit is at most 2 under what ducking them needs, whenever any free junction and destination allow that.
+10. The villager whom Tab names is the one whose route the map shows.
 
 ## Other rules
 - Five villagers are out at once, and the horse can carry them all, which the map shows as `♞A-E`. One who is waiting mounts as soon as the horse reaches their junction, and never tires of waiting.

@@ -44,6 +44,7 @@ These hold on every night, whatever the player does, unless the game crashes.
 - The score rises by the number of riders aboard at a splash, and in no other way.
 - A villager who is waiting stays put until the horse comes, and then mounts. Nobody waits at the loch, at a place, or where the horse or another villager is.
 - Five villagers are out at once. One whose ride has ended is replaced after the next action, by a newcomer with no suspicion and a limit from 1 to 9.
+- A newcomer's limit is at most 2 under what the game reckons that ducking them needs, whenever any junction that it finds free has a destination that allows that. The reckoning, and which junctions are free, are only tested.
 
 **The horse**
 - A gallop goes along one lane in the direction asked, at a minute a furlong, and never sets off into a shut gate or a flock. A flock that enters the lane later doesn't stop it. Kicking and grazing take a minute, and leave the horse where it is.
@@ -55,12 +56,17 @@ These hold on every night, whatever the player does, unless the game crashes.
 - At every fifth minute, even in the middle of a gallop, each flock goes on by one lane or turns around. Flocks move at no other time, and keep off gated lanes and the ways into the loch.
 - However the gates stand, only a flock can cut one dry junction off from another.
 - Each lane joins two neighboring junctions, a gated lane is one furlong long, and no junction has two gates.
+- By the game's own reckoning, at least half of the junctions where a villager can wait have a destination that needs 11 at most at dusk. That's checked each time a night is made, and the game would crash if 100 glens in a row fell short. About one in 160 does.
 
 ## What's only tested
 
 The proofs stop at the rules. They say nothing of the keys or the screen.
 
-- That each key does its action, and that the map, the table, its forecasts, the route that Tab shows and the news are true. These are checked at each step of whole nights, and the map and the table cell by cell. Colors aren't checked.
+- That each key does its action, and that the map, the table, its forecasts, the route and the name that Tab shows, and the news are true. These are checked at each step of whole nights, and the map and the table cell by cell.
+- That a forecast's color matches its danger, that each villager has a color of their own, which their route shares, and that the horse is in reverse video. Other colors aren't checked.
+- That `q` asks first while a night is under way, and that staying changes nothing.
+- That the bottom line offers only keys that work.
+- That the game rightly reckons what a ducking needs, which junctions are free, and whether a glen falls short, and that it only replaces a glen that does.
 - That no two lanes join the same pair of junctions. If two did, the proofs would let the horse pass a shut gate by the other lane.
 - That a glen has six places, three flocks, some gates and two ways into the loch.
 - That flocks keep apart, and only turn around when they can't go on.
