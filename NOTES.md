@@ -36,5 +36,5 @@ None.
 - A night's number is from 0 to 4294967295. The same number and the same keys give the same game.
 - Nothing is saved. Quitting prints the night's number and score.
 - A gallop or a kick that's refused isn't a night's first action, and nor is Tab or `?`, so `q` still quits at once after those.
-- Only a lowercase `y` confirms quitting. Every other key but Ctrl-C only withdraws the question, even Ctrl-Z. Pasted text doesn't answer it.
+- Only a lowercase `y` confirms quitting. Every other key but Ctrl-C only withdraws the question, even Ctrl-Z. Pasted text doesn't answer it, and nor does a key whose code the game doesn't know, such as the keypad's center.
 - While the terminal is too small, the game waits and takes no moves, and `q` quits at once. A question about quitting waits too.

@@ -84,6 +84,8 @@ pub fn make(
   }
 
   free = grid.junctions().filter(at => at != horse and is_free(glen, others, at))
+
+  // No free junction is missed.
   prove every at: Junction {
     if at != horse and is_free(glen, others, at) { grid.junctions()[at] == at and free.has(at) }
   }
@@ -99,6 +101,8 @@ pub fn make(
   // Other junctions are only tried when they have to be, so that a night's number keeps its game.
   if not is_fair(journey.needed) {
     fair = journeys(glen, free).filter(other => is_fair(other.needed))
+
+    // No fair journey is missed.
     prove every at in free {
       every place in glen.places {
         if shore_detour(glen, at, place.at) returns need {
