@@ -14,6 +14,9 @@ None.
 8. Asking to quit, and then staying, changes nothing in the night.
 9. Each newcomer's limit is at most 2 under what ducking them needs, whenever any free junction and destination allow that.
 10. The villager whom Tab names is the one whose route the map shows.
+11. At most one flock follows me, and it's always beside me, facing me.
+12. No two flocks ever share a lane, and none is ever in a gated lane or a way into the loch.
+13. A night on which no bleat or chase takes effect plays just as it did before the horse could work the sheep.
 
 ## Other rules
 - Five villagers are out at once, and the horse can carry them all, which the map shows as `♞A-E`. One who is waiting mounts as soon as the horse reaches their junction, and never tires of waiting.
@@ -27,14 +30,24 @@ None.
 - At dusk, at least half of the 38 junctions where a villager can wait have a destination that needs 11 at most. A night has the first such glen that its number gives.
 - The horse starts in the loch. It has two ways in, and the horse may leave by either.
 - Lanes are 1 to 3 furlongs long. A gated lane is always 1, a junction has one gate at most, and only the horse moves gates.
-- Three flocks each move to a neighboring lane every five minutes, or turn around if none is free. They keep off gated lanes, the ways into the loch and each other. On the map, a flock hides its lane's length.
+- A flock is *beside* the horse if its lane ends at the horse's junction. A lane is *free* if it has no gate and no flock, and isn't a way into the loch. *First* means in the order west, north, south, east.
+- There are three flocks, and the sheep move every five minutes. A flock that wanders goes on into a free lane, or turns around if there's none. A follower stays as it is, and a dozing flock only wakes.
+- Every flock closes its lane, whether it wanders, follows or dozes. On the map, it hides the lane's length.
 - A turn is judged before the flocks move, and a flock never stops a gallop that has begun.
-- A flock may pen the horse in, which must then wait for it to leave.
+- A flock may pen the horse in, which must then chase it off or wait for it to leave. A follower won't leave until it's let go, and the news says so when one bars a gallop.
+- A bleat lets the follower go. If there's none, the first flock beside the horse turns to face it and follows, even one that was dozing.
+- Once a gallop is judged, and before any time passes, the follower enters the horse's lane and faces its way. At a gate or a way into the loch, it stays where it is and is let go.
+- A chase toward a free lane sends the follower into it, or else the first flock beside the horse. A chase toward a flock drives it out of its far end into a free lane: straight on if it can, or else the first. Any other chase is refused.
+- A chased flock faces the way that it ran, stops following, and dozes. Chasing another flock leaves the follower as it is.
+- A bleat or a chase takes effect before its minute passes. So if the sheep move during that action, a flock that was just let go or left behind wanders, and one that was just chased wakes.
+- With no flock beside the horse, `b` and `c` are refused at once. At dawn they do nothing.
+- While `c` asks which way, a gallop key answers and closes the question, even if the chase is refused. Ctrl-C quits. Every other key only withdraws it, even Tab, `?` and Ctrl-Z, and leaves the news as it was.
+- News of a flock that's left behind comes after any news of villagers, grumbles included. It's short enough to fit beside the longest, so it's never dropped.
 - The table shows `?` for a distance when no route is open.
 - When the villager whom Tab has chosen is replaced, Tab names and shows the newcomer. At dawn the name moves to the bottom line, clear of the score.
 - A lane that's begun before dawn is finished. Riders who are still aboard at dawn score nothing.
 - A night's number is from 0 to 4294967295. The same number and the same keys give the same game.
 - Nothing is saved. Quitting prints the night's number and score.
-- A gallop or a kick that's refused isn't a night's first action, and nor is Tab or `?`, so `q` still quits at once after those.
-- Only a lowercase `y` confirms quitting. Every other key but Ctrl-C only withdraws the question, even Ctrl-Z. Pasted text doesn't answer it, and nor does a key whose code the game doesn't know, such as the keypad's center.
-- While the terminal is too small, the game waits and takes no moves, and `q` quits at once. A question about quitting waits too.
+- An action that's refused isn't a night's first action, and nor is Tab or `?`, so `q` still quits at once after those.
+- Only a lowercase `y` confirms quitting. Every other key but Ctrl-C only withdraws the question, even Ctrl-Z. Pasted text doesn't close that question or the chase's, and nor does a key whose code the game doesn't know, such as the keypad's center.
+- While the terminal is too small, the game waits and takes no moves, and `q` quits at once. A question about quitting or chasing waits too.
