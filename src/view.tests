@@ -1,4 +1,5 @@
 // A Session runs the view with no terminal. On night 1, Chrissie waits just west of the loch.
+import crc
 import random
 import extra/tui { Frame, Mods }
 import ./model
@@ -329,4 +330,22 @@ test "each key does its action, and the screen keeps up, all night long" (seed: 
   at_dawn = render(edit session, edit app)
   expect at_dawn.contains("Night {seed}: you ducked {night.score} villager")
   expect at_dawn.contains(plain_caption(night, traced_after(tabs)))
+}
+
+// A checksum of every screen of a night of random keys, apart from the bottom line.
+fn checksum_of_night(number: u32) -> Int {
+  var app = App.new(number), session = ui.Session.new((80, 24)), rng = random.stream(number, 1)
+  var checksum: u32 = 0
+  while not app.night.is_over() {
+    session.send_keys(["w", "a", "s", "d", " ", "g", "\t"][rng.below(7)])
+    checksum = crc.crc32(checksum, trimmed_lines(render(edit session, edit app))[..23].join("\n"))
+  }
+
+  checksum
+}
+
+// These were recorded before the horse could work the sheep.
+test "a night with no bleat or chase plays as it always has" {
+  expect [1, 4, 160, 196].map(number => checksum_of_night(u32(number)))
+    == [3384754929, 2562721768, 778824553, 3616372161]
 }
