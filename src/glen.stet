@@ -7,8 +7,10 @@ pub type Gate = open | shut
 
 pub data Lane { ends: (Junction, Junction), length: Length, gate: Gate? = none }
 
+pub type Mood = wandering | following
+
 // A flock fills the lane between two junctions, and is heading for `to`.
-pub data Flock { from: Junction, to: Junction }
+pub data Flock { from: Junction, to: Junction, mood: Mood = :wandering }
 
 // Somewhere that a villager may ask to be taken.
 pub data Place { name: Text, at: Junction }
@@ -21,7 +23,7 @@ pub data Glen {
 }
 
 // Why the horse can't do as it was told.
-pub type Obstacle = no_lane | shut_gate | flock | no_gate
+pub type Obstacle = no_lane | shut_gate | flock | follower | no_gate | no_flock
 
 pub fn Lane.joins(self, a: Junction, b: Junction) -> Bool {
   // The claims about open lanes rest on this, so it has one of its own.
@@ -36,6 +38,13 @@ pub fn Lane.touches(self, at: Junction) -> Bool {
 
   @ends.0 == at or @ends.1 == at
 }
+
+pub fn Flock.fills(self, a: Junction, b: Junction) -> Bool {
+  (@from, @to) == (a, b) or (@from, @to) == (b, a)
+}
+
+// The index of the flock that's following the horse.
+pub fn Glen.follower(self) -> Size? { @flocks.find_where(flock => flock.mood is :following) }
 
 // Whether `leg` runs along a lane that has no shut gate and no flock.
 pub spec fn Glen.is_passable(self, leg: Leg) -> Bool {
@@ -60,15 +69,17 @@ pub spec fn Glen.is_barred(self, from: Junction, direction: Direction, obstacle:
     :shut_gate => any lane in @lanes {
       lies_ahead(lane.ends, from, direction) and lane.gate == some(:shut)
     }
-    :flock => any flock in @flocks { lies_ahead((flock.from, flock.to), from, direction) }
-    :no_gate => false
+    :flock | :follower => any flock in @flocks {
+      lies_ahead((flock.from, flock.to), from, direction)
+    }
+    :no_gate | :no_flock => false
   }
 }
 
 fn Glen.obstacle_on(self, lane: Lane) -> Obstacle? {
   if lane.gate == :shut { return :shut_gate }
-  if @flocks.any(flock => lane.joins(flock.from, flock.to)) { return :flock }
-  none
+  flock = try @flocks.first_where(flock => lane.joins(flock.from, flock.to))
+  if flock.mood is :following { :follower } else { :flock }
 }
 
 // The legs that a rider's route may use. No route goes by way of the loch.
@@ -133,10 +144,15 @@ pub fn Glen.suits_flock(self, lane: Lane) -> Bool {
   lane.gate is none and not lane.touches(@loch) and @obstacle_on(lane) is none
 }
 
-// Whether each flock has gone one lane on from where it was `before`, or has turned around.
+// Whether each flock that was wandering `before` has gone one lane on, or has turned around.
 pub spec fn Glen.have_flocks_moved(self, before: [Flock]) -> Bool {
   @flocks.size == before.size and every index, flock in @flocks {
-    flock.from == before[index].to and (flock.to == before[index].from or @is_on_pasture(flock))
+    match before[index].mood {
+      :wandering => flock.mood is :wandering
+        and flock.from == before[index].to
+        and (flock.to == before[index].from or @is_on_pasture(flock))
+      :following => flock == before[index]
+    }
   }
 }
 
@@ -147,18 +163,25 @@ pub spec fn Glen.is_on_pasture(self, flock: Flock) -> Bool {
     and any lane in @lanes { lane.joins(flock.from, flock.to) and lane.gate is none }
 }
 
-// Each flock wanders into a lane ahead of it, or turns around if none suits it.
 pub fn Glen.move_flocks(edit self, edit rng: Rng) {
   claim @have_flocks_moved(old @flocks)
 
   for index in 0..@flocks.size {
-    Flock { from, to } = @flocks[index]
-    ahead = @lanes.filter(lane => lane.touches(to) and @suits_flock(lane))
-    next = match rng.choice(ahead) {
-      some(lane) => if lane.ends.0 == to { lane.ends.1 } else { lane.ends.0 }
-      none => from
+    match @flocks[index].mood {
+      :wandering => @flocks[index] = @wandered(@flocks[index], edit rng)
+      :following => {}
     }
-
-    @flocks[index] = Flock { from: to, to: next }
   }
+}
+
+// The flock wanders into a lane ahead of it, or turns around if none suits it.
+fn Glen.wandered(self, flock: Flock, edit rng: Rng) -> Flock {
+  Flock { from, to, .. } = flock
+  ahead = @lanes.filter(lane => lane.touches(to) and @suits_flock(lane))
+  next = match rng.choice(ahead) {
+    some(lane) => if lane.ends.0 == to { lane.ends.1 } else { lane.ends.0 }
+    none => from
+  }
+
+  Flock { from: to, to: next }
 }

@@ -124,12 +124,17 @@ fn mark_lane(edit frame: Frame, lane: Lane) {
   }
 }
 
-fn flock_picture(flock: Flock) -> Str {
+fn flock_picture(flock: Flock) -> Text {
+  sound = match flock.mood {
+    :wandering => "baa"
+    :following => "BAA"
+  }
+
   match (runs_across((flock.from, flock.to)), flock.from < flock.to) {
-    (true, true) => "baa→"
-    (true, false) => "←baa"
-    (false, true) => "baa↓"
-    (false, false) => "baa↑"
+    (true, true) => "{sound}→"
+    (true, false) => "←{sound}"
+    (false, true) => "{sound}↓"
+    (false, false) => "{sound}↑"
   }
 }
 

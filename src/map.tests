@@ -93,19 +93,23 @@ fn plain_label(night: Night, at: Int) -> Text {
 
 fn plain_lane_east(glen: Glen, at: Int) -> Text {
   line = stroke(glen, at, at + 1)
-  if has_flock(glen, at, at + 1) { return "baa→" }
-  if has_flock(glen, at + 1, at) { return "←baa" }
+  if plain_flock(glen, at, at + 1) is some(word) { return "{word}→" }
+  if plain_flock(glen, at + 1, at) is some(word) { return "←{word}" }
   plain_mark(glen, at, at + 1, line, line) + line
 }
 
 fn plain_lane_south(glen: Glen, at: Int) -> Text {
-  if has_flock(glen, at, at + 9) { return "baa↓" }
-  if has_flock(glen, at + 9, at) { return "baa↑" }
+  if plain_flock(glen, at, at + 9) is some(word) { return "{word}↓" }
+  if plain_flock(glen, at + 9, at) is some(word) { return "{word}↑" }
   plain_mark(glen, at, at + 9, stroke(glen, at, at + 9), " ")
 }
 
-fn has_flock(glen: Glen, from: Int, to: Int) -> Bool {
-  glen.flocks.any(flock => flock.from == from and flock.to == to)
+fn plain_flock(glen: Glen, from: Int, to: Int) -> Text? {
+  flock = try glen.flocks.first_where(flock => flock.from == from and flock.to == to)
+  match flock.mood {
+    :wandering => "baa"
+    :following => "BAA"
+  }
 }
 
 // The three cells that show a lane's gate or its length.

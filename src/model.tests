@@ -18,9 +18,30 @@ pub fn lane_between(glen: Glen, a: Int, b: Int) -> Lane? {
   glen.lanes.first_where(lane => is_pair(lane.ends.0, lane.ends.1, a, b))
 }
 
+fn flock_between(glen: Glen, a: Int, b: Int) -> Flock? {
+  glen.flocks.first_where(flock => is_pair(flock.from, flock.to, a, b))
+}
+
+// West, north, south and east.
+fn around(at: Int) -> List<Int> { [at - 1, at - 9, at + 9, at + 1] }
+
+pub fn flocks_beside(glen: Glen, at: Int) -> List<Flock> {
+  around(at).filter_map(next => flock_between(glen, at, next))
+}
+
+fn follower(glen: Glen) -> Flock? { glen.flocks.first_where(flock => flock.mood is :following) }
+
+fn is_free(glen: Glen, a: Int, b: Int) -> Bool {
+  lane = lane_between(glen, a, b) else return false
+  lane.gate is none and flock_between(glen, a, b) is none and a != glen.loch and b != glen.loch
+}
+
 fn obstacle_between(glen: Glen, a: Int, b: Int) -> Obstacle? {
   lane = lane_between(glen, a, b) else return :no_lane
-  if glen.flocks.any(flock => is_pair(flock.from, flock.to, a, b)) { return :flock }
+  if flock_between(glen, a, b) is some(flock) {
+    return if flock.mood is :following { :follower } else { :flock }
+  }
+
   if lane.gate == :shut { :shut_gate } else { none }
 }
 
@@ -34,6 +55,7 @@ pub fn refusal(glen: Glen, horse: Int, action: Action) -> Obstacle? {
     :gallop(direction) => obstacle_between(glen, horse, step(horse, direction))
     :kick_gate => if glen.lanes.any(lane => is_gate_beside(lane, horse)) { none } else { :no_gate }
     :graze => none
+    :bleat => if flocks_beside(glen, horse).is_empty() { :no_flock } else { none }
   }
 }
 
@@ -139,6 +161,29 @@ pub fn lanes_after_kick(glen: Glen, at: Int) -> List<Lane> {
     lane
   })
 }
+
+// The flocks once an action that isn't refused has taken effect, and before any time passes.
+pub fn flocks_after(glen: Glen, horse: Int, action: Action) -> List<Flock> {
+  (was, now) = worked_flock(glen, horse, action) else return glen.flocks
+  glen.flocks.map(flock => if flock == was { now } else { flock })
+}
+
+// The one flock that an action changes, before and after.
+fn worked_flock(glen: Glen, horse: Int, action: Action) -> (Flock, Flock)? {
+  match (action, follower(glen)) {
+    (:gallop(way), some(flock)) if is_free(glen, horse, step(horse, way)) => {
+      (flock, Flock { from: horse, to: step(horse, way), mood: :following })
+    }
+    (:gallop(_) | :bleat, some(flock)) => (flock, Flock { ..flock, mood: :wandering })
+    (:bleat, none) => {
+      flock = flocks_beside(glen, horse)[0]
+      (flock, Flock { from: far_end(flock, horse), to: horse, mood: :following })
+    }
+    else => none
+  }
+}
+
+fn far_end(flock: Flock, horse: Int) -> Int { flock.from + flock.to - horse }
 
 // The junctions that a flock may head for next. It only turns around if it can't go on.
 pub fn flock_headings(glen: Glen, flock: Flock) -> List<Int> {

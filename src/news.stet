@@ -5,11 +5,16 @@ import ./villager { Parting, Villager }
 
 pub const dusk = "You rise from the loch, shake the weed from your mane, and try to look ordinary."
 
+// This is short, so that it fits on two lines with the longest news of villagers.
+const left_behind = "Your flock was left behind."
+
 pub table of_obstacle(obstacle: Obstacle) -> Str {
   :no_lane   => "There's no lane that way."
   :shut_gate => "That gate is shut. Space kicks it open."
   :flock     => "That lane is full of sheep. Go round, or graze till they pass."
+  :follower  => "That lane is full of sheep. They'll follow you till b lets them go."
   :no_gate   => "There's no gate here to kick."
+  :no_flock  => "There's no flock beside you."
 }
 
 // What the village makes of a night's score.
@@ -23,10 +28,14 @@ pub table verdict(score: Size) -> Str {
 }
 
 pub fn of_action(action: Action, before: Night, after: Night) -> Text {
+  is_let_go = before.glen.follower() is not none and after.glen.follower() is none
   match action {
+    :gallop(_) if is_let_go => "{of_gallop(before, after)} {left_behind}".trim()
     :gallop(_) => of_gallop(before, after)
     :kick_gate => "The gate swings. It must have been the wind."
     :graze => "You eat some grass, as any horse would. It's revolting."
+    :bleat if is_let_go => "You bleat a farewell. The flock is let go."
+    :bleat => "You bleat, as any horse might. The flock starts to follow you."
   }
 }
 

@@ -1,4 +1,5 @@
 import random
+import extra/term_ui as ui
 import ./players { Player }
 import ./samples { kirk, rider }
 
@@ -30,4 +31,41 @@ test "the news tells what happened to each villager, and nothing that didn't" (s
       if news.starts_with("{now.name}:") { expect now.suspicion > was.suspicion }
     }
   }
+}
+
+fn has_follower(night: Night) -> Bool { night.glen.flocks.any(flock => flock.mood is :following) }
+
+// Whether the news can be read in full in the two lines that the screen has for it.
+fn fits(news: Str) -> Bool {
+  var session = ui.Session.new((78, 2))
+  shown = session.render((edit provider) => with ui.View = edit provider { ui.text(news) }).text()
+  shown.words().list() == news.words().list()
+}
+
+test "the news tells what the horse did to a flock, and still fits" (seed: u32) {
+  var night = Night.new(seed), rng = random.stream(seed, 1)
+  while not night.is_over() {
+    before = copy night
+    action = Player.keen.choose(night, edit rng)
+    night.act(action) catch _ { continue }
+    news = of_action(action, before, night)
+    (had, has) = (has_follower(before), has_follower(night))
+    expect news.contains("starts to follow") == (has and not had)
+    expect news.contains("let go") == (had and action is :bleat)
+    expect news.contains("left behind") == (had and not has and action is :gallop(_))
+    if action is :gallop(_) { expect news.starts_with(of_gallop(before, night)) }
+    expect fits(news)
+  }
+}
+
+test "a flock that's left behind never crowds out news of villagers" {
+  // These are the longest names. Nobody waits at a place, so a turn brings two kinds of news at
+  // most.
+  names: List<Str> = ["Archie", "Bridie", "Catriona", "Dougal", "Elspeth"]
+  split = each(1..=4)
+  hopped = of_parting(:hopped_off, listed(names[..split]))
+  arrived = of_parting(:delivered, listed(names[split..]))
+  expect fits("{arrived} {hopped} {left_behind}")
+  expect fits("{hopped} Elspeth climbs up: \"To the Forge!\" {left_behind}")
+  expect not fits(hopped.repeat(4))
 }

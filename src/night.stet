@@ -1,7 +1,8 @@
 // One game, from dusk until dawn. Time only passes when the horse acts.
 import random { Rng }
-import ./glen { Glen, Obstacle, is_one_gate_swung }
+import ./glen { Flock, Glen, Obstacle, is_one_gate_swung }
 import ./grid { Direction, Junction }
+import ./herding
 import ./landscape
 import ./layout
 import ./newcomers
@@ -16,7 +17,7 @@ const minutes_per_flock_move = 5
 const max_glens_tried = 100
 
 // A gallop takes a minute for each furlong, and the others take one minute.
-pub type Action = gallop(Direction) | kick_gate | graze
+pub type Action = gallop(Direction) | kick_gate | graze | bleat
 
 // A villager whose ride has ended stays on the roster for one action, so the player sees how it
 // went.
@@ -133,6 +134,7 @@ pub fn Night.act(edit self, action: Action) {
       :gallop(direction) => @glen.is_barred(@horse, direction, obstacle)
       :kick_gate => obstacle == :no_gate and not @glen.has_gate_beside(@horse)
       :graze => false
+      :bleat => obstacle == :no_flock and herding.first_flock_beside(@glen, @horse) is none
     }
   }
 
@@ -182,23 +184,28 @@ pub fn Night.act(edit self, action: Action) {
     @glen.lanes == old @glen.lanes
   }
 
-  // The flocks move once at every fifth minute, even if that falls in the middle of a gallop.
-  claim if @minute / 5 == old @minute / 5 {
-    @glen.flocks == old @glen.flocks
-  } else {
-    @glen.have_flocks_moved(old @glen.flocks)
+  // The action works the sheep first. Then they move once at every fifth minute, even if that falls
+  // in the middle of a gallop.
+  claim if succeeds {
+    if @minute / 5 == old @minute / 5 {
+      @glen.flocks == (old self).herded(action)
+    } else {
+      @glen.have_flocks_moved((old self).herded(action))
+    }
   }
 
   were_gone = @villagers.map(villager => villager.status is :gone(_))
+  flocks = @herded(action)
   minutes = match action {
     :gallop(direction) => @gallop(direction)
     :kick_gate => {
       _ = @glen.swing_gate(@horse)
       1
     }
-    :graze => 1
+    :graze | :bleat => 1
   }
 
+  @glen.flocks = flocks
   @pass_time(minutes)
   @replace_villagers(were_gone)
 }
@@ -207,6 +214,15 @@ pub fn Night.act(edit self, action: Action) {
 spec fn turned_out(before: [Villager], expected: [Villager], after: [Villager]) -> Bool {
   after.size == before.size and expected.size == before.size and every slot, villager in before {
     villager.status is :gone(_) or after[slot] == expected[slot]
+  }
+}
+
+// The flocks once the action has taken effect, and before any time passes.
+fn Night.herded(self, action: Action) -> List<Flock> {
+  match action {
+    :gallop(direction) => herding.after_gallop(@glen, @glen.leg_from(@horse, direction))
+    :bleat => herding.after_bleat(@glen, @horse)
+    :kick_gate | :graze => @glen.flocks
   }
 }
 

@@ -1,5 +1,4 @@
 import crc
-import ./glen { Flock }
 import ./model
 import ./players { Player }
 import ./samples { kirk, mill, rider, small_glen }
@@ -113,9 +112,11 @@ fn check_glen(before: Night, action: Action, after: Night) {
     expected.lanes = model.lanes_after_kick(before.glen, before.horse)
   }
 
+  expected.flocks = model.flocks_after(before.glen, before.horse, action)
   for minute in before.minute + 1..=after.minute {
     if minute % 5 != 0 { continue }
-    for index, flock in before.glen.flocks {
+    for index, flock in copy expected.flocks {
+      if flock.mood is :following { continue }
       to = after.glen.flocks[index].to
       expect model.flock_headings(expected, flock).has(to)
       expected.flocks[index] = Flock { from: flock.to, to }
@@ -123,6 +124,16 @@ fn check_glen(before: Night, action: Action, after: Night) {
   }
 
   expect after.glen == expected
+}
+
+// These hold whatever the rules for leading and wandering may say.
+fn check_flocks(night: Night) {
+  followers = night.glen.flocks.filter(flock => flock.mood is :following)
+  expect followers.size <= 1 and followers.all(flock => flock.to == night.horse)
+  filled =
+    night.glen.flocks.filter_map(flock => model.lane_between(night.glen, flock.from, flock.to))
+  expect Set.of(filled.map(lane => lane.ends)).size == 3
+  expect filled.all(lane => lane.gate is none and not lane.touches(night.glen.loch))
 }
 
 fn check_villagers(before: Night, after: Night) {
@@ -165,13 +176,14 @@ test "a whole night of random actions follows the plain model, and ends" (seed: 
     action = player.choose(night, edit rng)
     refusal = model.refusal(night.glen, night.horse, action)
     night.act(action) catch obstacle {
-      expect refusal == obstacle
+      expect refusal == obstacle and night.glen == before.glen and night.minute == before.minute
       continue
     }
 
     expect refusal is none
     check_horse(before, action, night)
     check_glen(before, action, night)
+    check_flocks(night)
     check_villagers(before, night)
   }
 
@@ -198,7 +210,9 @@ test "a villager who is fair as first drawn keeps their junction, destination an
 }
 
 test "nights 1, 2, 4 and 8 keep their glens" {
-  checksums = [1, 2, 4, 8].map(number => Int(crc.crc32(0, "{Night.new(number).glen}")))
+  // The checksums were recorded before flocks had moods.
+  glens = [1, 2, 4, 8].map(number => "{Night.new(number).glen}".replace(", mood: wandering", ""))
+  checksums = glens.map(glen => Int(crc.crc32(0, glen)))
   expect checksums == [2528464184, 463803496, 1911188019, 133827440]
 }
 

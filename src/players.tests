@@ -5,10 +5,14 @@ import ./model
 import ./night { Action, Night }
 
 // An aimless player seldom has a rider for long. A keen one fetches villagers and makes for the
-// loch, but still takes some random actions, including ones that are refused.
+// loch, but still takes some random actions, including ones that are refused. Both often work a
+// flock that they meet.
 pub type Player = aimless | keen
 
 pub fn Player.choose(self, night: Night, edit rng: Rng) -> Action {
+  meets_flock = not model.flocks_beside(night.glen, night.horse).is_empty()
+  if rng.chance(if meets_flock { 0.3 } else { 0.02 }) { return :bleat }
+
   if self is :keen and rng.chance(0.7) and way_to_goal(night) is some(direction) {
     return :gallop(direction)
   }

@@ -48,9 +48,9 @@ table arrow(direction: Direction) -> Str {
 }
 
 table obstacle_name(obstacle: Obstacle) -> Str {
-  :shut_gate           => "gate"
-  :flock               => "sheep"
-  :no_lane or :no_gate => ""
+  :shut_gate          => "gate"
+  :flock or :follower => "sheep"
+  else                => ""
 }
 
 fn cells(night: Night, slot: Size) -> List<Run> {

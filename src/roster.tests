@@ -62,7 +62,7 @@ fn plain_rows(night: Night) -> List<Text> {
     note: Text = match model.refusal(night.glen, night.horse, :gallop(direction)) {
       none => "{model.open_lane(night.glen, night.horse, to) else panic("it's open")} min"
       some(:shut_gate) => "gate"
-      some(:flock) => "sheep"
+      some(:flock | :follower) => "sheep"
       else => ""
     }
 

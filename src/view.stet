@@ -23,6 +23,7 @@ const action_keys: List<(Action, List<Key>)> = [
   (:gallop(:east), [:right, :char('d'), :char('l')]),
   (:kick_gate, [:char(' ')]),
   (:graze, [:char('g')]),
+  (:bleat, [:char('b')]),
 ]
 
 // This runs again after every key or timer, so change the state only inside a handler.
@@ -127,7 +128,7 @@ fn board(app: App) {
 fn key_hints(app: App) -> Str {
   if app.asks_to_quit { return quit_hints }
   if app.night.is_over() { return "n new night   r same night   q quit" }
-  "←↑↓→ gallop   Space kick gate   g graze   Tab routes   ? help   q quit"
+  "←↑↓→ gallop  Space kick  g graze  b bleat  Tab routes  ? help  q quit"
 }
 
 fn route_caption(app: App) {

@@ -186,7 +186,7 @@ test "no one key ends a night that's under way, and after q, any but y only with
 test "asking to quit, and then staying, changes nothing all night long" (seed: u32) {
   var app = App.new(seed), session = ui.Session.new((80, 24)), rng = random.stream(seed, 1)
   var unasked = copy app, unasked_session = ui.Session.new((80, 24))
-  playing_keys = ["w", "a", "s", "d", " ", "g", "\t", "?"]
+  playing_keys = ["w", "a", "s", "d", " ", "g", "b", "\t", "?"]
   answers = keyboard().filter(key => key != :char('y'))
   while not app.night.is_over() {
     if app.night.minute > 0 {
@@ -206,7 +206,7 @@ test "asking to quit, and then staying, changes nothing all night long" (seed: u
 
 // Each entry on the bottom line begins with the name of its keys.
 fn offered_keys(screen: Str) -> List<Key> {
-  entries = trimmed_lines(screen)[23].split_text("   ").list()
+  entries = trimmed_lines(screen)[23].split_text("  ").list()
   entries.flat_map(entry => keys_named(entry.trim().cut(' ').0))
 }
 
@@ -235,7 +235,7 @@ fn working_keys(typed: Str) -> List<Key> {
 test "before dawn, each key that the bottom line offers works" {
   typed = each("", "a\t")
   (offered, working) = (offered_keys(screen_after(typed)), working_keys(typed))
-  expect offered.size == 9 and offered.all(key => working.has(key))
+  expect offered.size == 10 and offered.all(key => working.has(key))
 }
 
 test "at dawn, the bottom line offers just the keys that work" {
@@ -262,7 +262,7 @@ test "a splash throws up spray, which settles by itself" {
 test "nothing on the screen is cut short, all night long" (seed: u32) {
   var app = App.new(seed), session = ui.Session.new((80, 24)), player = random.stream(seed, 1)
   while not app.night.is_over() {
-    session.send_keys(["w", "a", "s", "d", " ", "g", "\t"][player.below(7)])
+    session.send_keys(["w", "a", "s", "d", " ", "g", "b", "\t"][player.below(8)])
     expect not render(edit session, edit app).contains("…")
   }
 }
@@ -276,6 +276,7 @@ fn keys_for(action: Action) -> List<Text> {
     :gallop(:east) => ["\x1b[C", "d", "l"]
     :kick_gate => [" "]
     :graze => ["g"]
+    :bleat => ["b"]
   }
 }
 

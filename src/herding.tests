@@ -1,0 +1,92 @@
+// These type keys into the view, and read the flocks back from the screen.
+import extra/term_ui as ui
+import ./app { App }
+import ./model
+import ./view
+
+type Game { app: App, screen: Text, has_quit: Bool }
+
+fn play(night: u32, keys: Str) -> Game {
+  var app = App.new(night), session = ui.Session.new((80, 24))
+  session.send_keys(keys)
+  frame = session.render((edit provider) => with ui.View = edit provider { view.show(edit app) })
+  Game { app, screen: frame.text(), has_quit: session.has_quit() }
+}
+
+fn Game.shows(self, text: Str) -> Bool { @screen.contains(text) }
+
+// What the map shows in the last lane of a path that starts at the horse.
+fn Game.lane(self, path: [Direction]) -> Text {
+  var from = Int(@app.night.horse), to = from
+  for direction in path { (from, to) = (to, model.step(to, direction)) }
+  (x, y) = (min(from, to) % 9 * 9, min(from, to) / 9 * 3)
+  (column, row) = if (from - to).abs() == 1 { (x + 6, y + 1) } else { (x + 2, y + 2) }
+  @screen.lines()[row].char_list()[column..].first_items(4).map(cell => "{cell}").join("")
+}
+
+// Checks that `refused` changes nothing on the screen but the news, and returns that.
+fn refusal(night: u32, typed: Str, refused: Str) -> Text {
+  (before, after) = (play(night, typed), play(night, typed + refused))
+  (was, now) = (before.screen.lines(), after.screen.lines())
+  expect now[..21] == was[..21] and now[23] == was[23]
+  now[21].trim()
+}
+
+test "a bleat turns a flock to follow, and it closes the lane behind the horse" {
+  game = play(1, "sdb")
+  expect game.lane([:north]) == "BAA↓" and game.shows("Dawn in 147")
+  expect game.shows("starts to follow")
+  expect play(1, "sdba").lane([:east]) == "←BAA" and play(1, "sdba").shows("→ sheep")
+  expect refusal(1, "sdba", "d")
+    == "That lane is full of sheep. They'll follow you till b lets them go."
+}
+
+test "a follower stays put when the other flocks move" {
+  (before, after) = (play(1, "sdba"), play(1, "sdbag"))
+  expect after.lane([:east]) == "←BAA"
+  expect after.app.night.glen.flocks.count(flock => before.app.night.glen.flocks.has(flock)) == 1
+}
+
+test "a follower is left behind at the loch" {
+  game = play(1, "sdbagw")
+  expect game.app.night.horse == game.app.night.glen.loch
+  expect game.lane([:south, :east]) == "←baa" and game.shows("left behind")
+}
+
+test "a follower is left behind at a gate" {
+  expect play(1, "sdbd").lane([:west]) == "BAA→" and play(1, "sdbd").shows("Dawn in 145")
+  expect play(1, "sdbd ").lane([:west]) == "BAA→"
+  expect play(1, "sdbd d").lane([:west, :west]) == "baa→" and play(1, "sdbd d").shows("left behind")
+}
+
+test "a second bleat only lets the follower go, and it wanders when the sheep next move" {
+  game = play(1, "sdbb")
+  expect game.lane([:north]) == "baa↓" and game.shows("Dawn in 146") and game.shows("let go")
+  expect not play(1, "sdbbg").lane([:north]).contains("baa")
+}
+
+test "a flock that's let go or left behind may wander during that same action" {
+  expect not play(1, "sdbgb").lane([:north]).lower_ascii().contains("baa")
+  expect not play(1, "sdbaw").lane([:south, :east]).lower_ascii().contains("←baa")
+  expect play(1, "sdbaw").shows("left behind")
+}
+
+test "a follower makes the way to the loch look honest to Davina" {
+  game = play(196, "abwddsa")
+  davina = game.app.night.villagers[3]
+  expect davina.status == :gone(:ducked) and davina.suspicion == 0 and game.shows("Dawn in 142")
+  expect game.shows("SPLASH! In went Davina, boots and all. Your flock was left behind.")
+  expect play(196, "agwd").shows("♞ Davina")
+  expect play(196, "agwdd").shows("Davina smelled pondweed and hopped off.")
+}
+
+test "of flocks to the west and the south, the western one follows" {
+  (before, after) = (play(4, "asa"), play(4, "asab"))
+  expect before.lane([:west]).contains("baa") and before.lane([:south]).contains("baa")
+  expect after.lane([:west]) == "BAA→" and after.lane([:south]) == before.lane([:south])
+}
+
+test "with no flock beside the horse, a bleat is refused, and doesn't begin the night" {
+  expect refusal(1, "", "b") == "There's no flock beside you."
+  expect play(1, "bq").has_quit
+}
