@@ -1,4 +1,5 @@
 // The night that's being played, and what the player has been told about it.
+import ./herding
 import ./news
 import ./night { Action, Night }
 
@@ -14,6 +15,7 @@ pub type App {
   pub readonly traced: Size? = none,
   pub shows_help: Bool = false,
   pub asks_to_quit: Bool = false,
+  pub asks_which_way: Bool = false,
 
   // How many frames of a splash have been shown, while it lasts.
   pub readonly spray_age: Size? = none,
@@ -45,6 +47,15 @@ pub fn App.act(edit self, action: Action) {
 
   @news = news.of_action(action, before, @night)
   @spray_age = if @night.score > before.score { 0 } else { none }
+}
+
+// Asks which way to chase, unless there's nothing to chase.
+pub fn App.begin_chase(edit self) {
+  if herding.first_flock_beside(@night.glen, @night.horse) is none {
+    @news = news.of_obstacle(:no_flock)
+  } else {
+    @asks_which_way = true
+  }
 }
 
 // More riders make a bigger splash.

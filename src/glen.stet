@@ -7,7 +7,7 @@ pub type Gate = open | shut
 
 pub data Lane { ends: (Junction, Junction), length: Length, gate: Gate? = none }
 
-pub type Mood = wandering | following
+pub type Mood = wandering | following | dozing
 
 // A flock fills the lane between two junctions, and is heading for `to`.
 pub data Flock { from: Junction, to: Junction, mood: Mood = :wandering }
@@ -23,7 +23,16 @@ pub data Glen {
 }
 
 // Why the horse can't do as it was told.
-pub type Obstacle = no_lane | shut_gate | flock | follower | no_gate | no_flock
+pub type Obstacle =
+  | no_lane
+  | shut_gate
+  | flock
+  | follower
+  | no_gate
+  | no_flock
+  | sheep_shun_gates
+  | sheep_shun_water
+  | nowhere_to_run
 
 pub fn Lane.joins(self, a: Junction, b: Junction) -> Bool {
   // The claims about open lanes rest on this, so it has one of its own.
@@ -72,7 +81,7 @@ pub spec fn Glen.is_barred(self, from: Junction, direction: Direction, obstacle:
     :flock | :follower => any flock in @flocks {
       lies_ahead((flock.from, flock.to), from, direction)
     }
-    :no_gate | :no_flock => false
+    else => false
   }
 }
 
@@ -144,7 +153,8 @@ pub fn Glen.suits_flock(self, lane: Lane) -> Bool {
   lane.gate is none and not lane.touches(@loch) and @obstacle_on(lane) is none
 }
 
-// Whether each flock that was wandering `before` has gone one lane on, or has turned around.
+// Whether each flock that was wandering `before` has gone one lane on, or has turned around, and
+// each that was dozing has only woken.
 pub spec fn Glen.have_flocks_moved(self, before: [Flock]) -> Bool {
   @flocks.size == before.size and every index, flock in @flocks {
     match before[index].mood {
@@ -152,6 +162,7 @@ pub spec fn Glen.have_flocks_moved(self, before: [Flock]) -> Bool {
         and flock.from == before[index].to
         and (flock.to == before[index].from or @is_on_pasture(flock))
       :following => flock == before[index]
+      :dozing => flock == Flock { ..before[index], mood: :wandering }
     }
   }
 }
@@ -170,6 +181,7 @@ pub fn Glen.move_flocks(edit self, edit rng: Rng) {
     match @flocks[index].mood {
       :wandering => @flocks[index] = @wandered(@flocks[index], edit rng)
       :following => {}
+      :dozing => @flocks[index].mood = :wandering
     }
   }
 }

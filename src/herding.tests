@@ -2,6 +2,7 @@
 import extra/term_ui as ui
 import ./app { App }
 import ./model
+import ./samples { small_glen }
 import ./view
 
 type Game { app: App, screen: Text, has_quit: Bool }
@@ -21,7 +22,15 @@ fn Game.lane(self, path: [Direction]) -> Text {
   for direction in path { (from, to) = (to, model.step(to, direction)) }
   (x, y) = (min(from, to) % 9 * 9, min(from, to) / 9 * 3)
   (column, row) = if (from - to).abs() == 1 { (x + 6, y + 1) } else { (x + 2, y + 2) }
-  @screen.lines()[row].char_list()[column..].first_items(4).map(cell => "{cell}").join("")
+  @cells(row, column, 4)
+}
+
+fn Game.distance(self, slot: Size) -> Text { @cells(16 + slot, 20, 6).trim() }
+
+fn Game.forecast_west(self, slot: Size) -> Text { @cells(16 + slot, 43, 9).trim() }
+
+fn Game.cells(self, row: Int, column: Int, count: Size) -> Text {
+  @screen.lines()[row].char_list()[column..].first_items(count).map(cell => "{cell}").join("")
 }
 
 // Checks that `refused` changes nothing on the screen but the news, and returns that.
@@ -86,7 +95,66 @@ test "of flocks to the west and the south, the western one follows" {
   expect after.lane([:west]) == "BAA→" and after.lane([:south]) == before.lane([:south])
 }
 
-test "with no flock beside the horse, a bleat is refused, and doesn't begin the night" {
-  expect refusal(1, "", "b") == "There's no flock beside you."
-  expect play(1, "bq").has_quit
+test "with no flock beside the horse, b and c are refused, and don't begin the night" {
+  key: Text = each("b", "c")
+  expect refusal(1, "", key) == "There's no flock beside you."
+  expect play(1, key + "q").has_quit
+}
+
+test "a chased flock makes the way to the loch look honest to Eachann" {
+  (before, after) = (play(160, "sd"), play(160, "sdcs"))
+  expect before.distance(4) == "6" and before.forecast_west(4) == "+2 off!"
+  expect after.lane([:south]) == "zzz↓" and after.shows("chased")
+  expect after.distance(4) == "8" and after.forecast_west(4) == "+0"
+  expect play(160, "sdcsaw").shows("In went Eachann") and play(160, "sdcsaw").shows("Dawn in 145")
+}
+
+test "a chased flock dozes, only wakes when the sheep next move, and then wanders" {
+  expect play(1, "sdcd").lane([:east]) == "zzz→" and play(1, "sdcd").shows("Dawn in 147")
+  expect refusal(1, "sdcd", "d") == "That lane is full of sheep. Go round, or graze till they pass."
+  expect play(1, "sdcdgg").lane([:east]) == "baa→"
+  expect play(1, "sdcdggggggg").lane([:east, :north]) == "baa↑"
+}
+
+test "a dozing flock can be led, or chased again" {
+  expect play(1, "sdcdb").lane([:east]) == "←BAA"
+  expect play(1, "sdcdcw").lane([:north]) == "zzz↑"
+}
+
+test "a driven flock turns if it can't run straight on, and leaves its lane open" {
+  expect play(1, "sdcw").lane([:north, :east]) == "zzz→"
+  expect play(1, "sdcww").app.night.horse == model.step(play(1, "sd").app.night.horse, :north)
+}
+
+test "a driven follower runs straight on, and wakes if the sheep move in that minute" {
+  game = play(1, "sdbacd")
+  expect game.lane([:east, :east]) == "baa→" and game.shows("Dawn in 145")
+}
+
+test "chasing another flock leaves the follower as it is" {
+  game = play(4, "asabcs")
+  expect game.lane([:west]) == "BAA→" and game.lane([:south, :south]) == "baa↓"
+  expect game.shows("Dawn in 145")
+}
+
+test "with no follower, the first flock beside the horse is chased into a free lane" {
+  game = play(4, "asacw")
+  expect game.lane([:north]) == "zzz↑" and not game.lane([:west]).contains("baa")
+  expect game.lane([:south]) == play(4, "asa").lane([:south]) and game.distance(2) == "8"
+}
+
+test "a chase that's refused says why, takes no time, and closes the question" {
+  expect refusal(1, "sd", "cs") == "There's no lane that way."
+  expect refusal(1, each("sdbd", "sdbd "), "cd").contains("a gate, open or shut")
+  expect refusal(1, "sdba", "cw") == "Sheep won't go down to the loch."
+}
+
+test "a flock can't be driven out of a dead end, through a gate or into another flock" {
+  flocks: List<Flock> = [
+    Flock { from: 12, to: 13 },
+    Flock { from: 0, to: 1 },
+    Flock { from: 10, to: 1 },
+  ]
+  glen = Glen { ..small_glen(), flocks }
+  expect after_chase(glen, each(12, 0), :east) fails :nowhere_to_run
 }

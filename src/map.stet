@@ -128,6 +128,7 @@ fn flock_picture(flock: Flock) -> Text {
   sound = match flock.mood {
     :wandering => "baa"
     :following => "BAA"
+    :dozing => "zzz"
   }
 
   match (runs_across((flock.from, flock.to)), flock.from < flock.to) {

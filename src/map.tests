@@ -109,6 +109,7 @@ fn plain_flock(glen: Glen, from: Int, to: Int) -> Text? {
   match flock.mood {
     :wandering => "baa"
     :following => "BAA"
+    :dozing => "zzz"
   }
 }
 

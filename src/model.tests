@@ -55,8 +55,23 @@ pub fn refusal(glen: Glen, horse: Int, action: Action) -> Obstacle? {
     :gallop(direction) => obstacle_between(glen, horse, step(horse, direction))
     :kick_gate => if glen.lanes.any(lane => is_gate_beside(lane, horse)) { none } else { :no_gate }
     :graze => none
-    :bleat => if flocks_beside(glen, horse).is_empty() { :no_flock } else { none }
+    _ if flocks_beside(glen, horse).is_empty() => :no_flock
+    :bleat => none
+    :chase(direction) => chase_refusal(glen, horse, step(horse, direction))
   }
+}
+
+fn chase_refusal(glen: Glen, horse: Int, next: Int) -> Obstacle? {
+  lane = lane_between(glen, horse, next) else return :no_lane
+  if is_free(glen, horse, next) { return none }
+  if lane.gate is not none { return :sheep_shun_gates }
+  if next == glen.loch { return :sheep_shun_water }
+  if escapes(glen, horse, next).is_empty() { :nowhere_to_run } else { none }
+}
+
+// Where a flock that's driven from the horse through `far` could head for, best first.
+fn escapes(glen: Glen, horse: Int, far: Int) -> List<Int> {
+  ([far + (far - horse)] + around(far)).filter(next => is_free(glen, far, next))
 }
 
 // The length of the lane between two junctions, if there is one and it's open.
@@ -178,6 +193,14 @@ fn worked_flock(glen: Glen, horse: Int, action: Action) -> (Flock, Flock)? {
     (:bleat, none) => {
       flock = flocks_beside(glen, horse)[0]
       (flock, Flock { from: far_end(flock, horse), to: horse, mood: :following })
+    }
+    (:chase(way), led) => {
+      next = step(horse, way)
+      if flock_between(glen, horse, next) is some(flock) {
+        (flock, Flock { from: next, to: escapes(glen, horse, next)[0], mood: :dozing })
+      } else {
+        (led else flocks_beside(glen, horse)[0], Flock { from: horse, to: next, mood: :dozing })
+      }
     }
     else => none
   }

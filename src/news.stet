@@ -9,12 +9,15 @@ pub const dusk = "You rise from the loch, shake the weed from your mane, and try
 const left_behind = "Your flock was left behind."
 
 pub table of_obstacle(obstacle: Obstacle) -> Str {
-  :no_lane   => "There's no lane that way."
-  :shut_gate => "That gate is shut. Space kicks it open."
-  :flock     => "That lane is full of sheep. Go round, or graze till they pass."
-  :follower  => "That lane is full of sheep. They'll follow you till b lets them go."
-  :no_gate   => "There's no gate here to kick."
-  :no_flock  => "There's no flock beside you."
+  :no_lane          => "There's no lane that way."
+  :shut_gate        => "That gate is shut. Space kicks it open."
+  :flock            => "That lane is full of sheep. Go round, or graze till they pass."
+  :follower         => "That lane is full of sheep. They'll follow you till b lets them go."
+  :no_gate          => "There's no gate here to kick."
+  :no_flock         => "There's no flock beside you."
+  :sheep_shun_gates => "Sheep won't go into a lane with a gate, open or shut."
+  :sheep_shun_water => "Sheep won't go down to the loch."
+  :nowhere_to_run   => "That flock has nowhere to run."
 }
 
 // What the village makes of a night's score.
@@ -36,6 +39,7 @@ pub fn of_action(action: Action, before: Night, after: Night) -> Text {
     :graze => "You eat some grass, as any horse would. It's revolting."
     :bleat if is_let_go => "You bleat a farewell. The flock is let go."
     :bleat => "You bleat, as any horse might. The flock starts to follow you."
+    :chase(_) => "You show rather too many teeth, and the flock is chased down the lane."
   }
 }
 

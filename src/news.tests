@@ -52,6 +52,7 @@ test "the news tells what the horse did to a flock, and still fits" (seed: u32) 
     (had, has) = (has_follower(before), has_follower(night))
     expect news.contains("starts to follow") == (has and not had)
     expect news.contains("let go") == (had and action is :bleat)
+    expect news.contains("chased") == (action is :chase(_))
     expect news.contains("left behind") == (had and not has and action is :gallop(_))
     if action is :gallop(_) { expect news.starts_with(of_gallop(before, night)) }
     expect fits(news)

@@ -17,7 +17,7 @@ const minutes_per_flock_move = 5
 const max_glens_tried = 100
 
 // A gallop takes a minute for each furlong, and the others take one minute.
-pub type Action = gallop(Direction) | kick_gate | graze | bleat
+pub type Action = gallop(Direction) | kick_gate | graze | bleat | chase(Direction)
 
 // A villager whose ride has ended stays on the roster for one action, so the player sees how it
 // went.
@@ -135,6 +135,7 @@ pub fn Night.act(edit self, action: Action) {
       :kick_gate => obstacle == :no_gate and not @glen.has_gate_beside(@horse)
       :graze => false
       :bleat => obstacle == :no_flock and herding.first_flock_beside(@glen, @horse) is none
+      :chase(_) => true
     }
   }
 
@@ -202,7 +203,7 @@ pub fn Night.act(edit self, action: Action) {
       _ = @glen.swing_gate(@horse)
       1
     }
-    :graze | :bleat => 1
+    :graze | :bleat | :chase(_) => 1
   }
 
   @glen.flocks = flocks
@@ -222,6 +223,7 @@ fn Night.herded(self, action: Action) -> List<Flock> {
   match action {
     :gallop(direction) => herding.after_gallop(@glen, @glen.leg_from(@horse, direction))
     :bleat => herding.after_bleat(@glen, @horse)
+    :chase(direction) => herding.after_chase(@glen, @horse, direction)
     :kick_gate | :graze => @glen.flocks
   }
 }

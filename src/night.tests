@@ -116,7 +116,8 @@ fn check_glen(before: Night, action: Action, after: Night) {
   for minute in before.minute + 1..=after.minute {
     if minute % 5 != 0 { continue }
     for index, flock in copy expected.flocks {
-      if flock.mood is :following { continue }
+      if flock.mood is :dozing { expected.flocks[index].mood = :wandering }
+      if flock.mood is not :wandering { continue }
       to = after.glen.flocks[index].to
       expect model.flock_headings(expected, flock).has(to)
       expected.flocks[index] = Flock { from: flock.to, to }
@@ -126,7 +127,7 @@ fn check_glen(before: Night, action: Action, after: Night) {
   expect after.glen == expected
 }
 
-// These hold whatever the rules for leading and wandering may say.
+// These hold whatever the rules for leading, chasing and wandering may say.
 fn check_flocks(night: Night) {
   followers = night.glen.flocks.filter(flock => flock.mood is :following)
   expect followers.size <= 1 and followers.all(flock => flock.to == night.horse)

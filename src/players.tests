@@ -1,5 +1,6 @@
 // Chooses the actions of a test that plays a whole night.
 import random { Rng }
+import ./glen { Mood, Obstacle }
 import ./grid { Direction }
 import ./model
 import ./night { Action, Night }
@@ -11,7 +12,9 @@ pub type Player = aimless | keen
 
 pub fn Player.choose(self, night: Night, edit rng: Rng) -> Action {
   meets_flock = not model.flocks_beside(night.glen, night.horse).is_empty()
-  if rng.chance(if meets_flock { 0.3 } else { 0.02 }) { return :bleat }
+  if rng.chance(if meets_flock { 0.3 } else { 0.02 }) {
+    return if rng.chance(0.4) { :bleat } else { :chase(Direction.all[rng.below(4)]) }
+  }
 
   if self is :keen and rng.chance(0.7) and way_to_goal(night) is some(direction) {
     return :gallop(direction)
@@ -55,4 +58,18 @@ test "a keen player scores, so the tests that use one reach splashes" {
   }
 
   expect night.score > 0
+}
+
+test "a keen player meets every obstacle, and takes flocks from each mood to each other" {
+  var obstacles = Set<Obstacle>(), changes = Set<(Mood, Mood)>()
+  for number in 1..=30 {
+    var night = Night.new(number), rng = random.new(number)
+    while not night.is_over() {
+      before = copy night.glen.flocks
+      night.act(Player.keen.choose(night, edit rng)) catch obstacle { obstacles.add(obstacle) }
+      for index, flock in night.glen.flocks { changes.add((before[index].mood, flock.mood)) }
+    }
+  }
+
+  expect obstacles == Set.of(Obstacle.all) and changes.size == 9
 }

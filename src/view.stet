@@ -82,7 +82,14 @@ fn help_page(edit app: App) {
 
 fn game_page(edit app: App) {
   ui.column(padding: (1, 0), () => board(app))
-  if app.night.is_over() { dawn_dialog(edit app) } else { take_actions(edit app) }
+  if app.night.is_over() {
+    dawn_dialog(edit app)
+  } else if app.asks_which_way {
+    take_chase_answer(edit app)
+  } else {
+    take_actions(edit app)
+  }
+
   if app.spray_age is not none and ui.every("spray", spray_frame_time) { app.spread_spray() }
   if ui.is_pressed(:tab) { app.trace_next() }
   if ui.is_pressed(:char('?')) { app.shows_help = true }
@@ -106,6 +113,22 @@ fn take_actions(edit app: App) {
       if ui.is_pressed(key) { app.act(action) }
     }
   }
+
+  if ui.is_pressed(:char('c')) { app.begin_chase() }
+}
+
+// A gallop key says which way, and any other only withdraws the question.
+fn take_chase_answer(edit app: App) {
+  ui.intercept_keys(event => {
+    :key(key, mods) = event else return false
+    if event is :key(:char('c'), :ctrl) { return false }
+    app.asks_which_way = false
+    for (action, keys) in action_keys {
+      if action is :gallop(way) and keys.has(key) and mods == :plain { app.act(:chase(way)) }
+    }
+
+    true
+  })
 }
 
 fn board(app: App) {
@@ -120,15 +143,20 @@ fn board(app: App) {
   roster.show(app.night)
   ui.column(height: :fixed(2), () => ui.text(app.news))
   ui.row(() => {
-    ui.label(key_hints(app), style: palette.faint, width: :fill)
+    style = if app.asks_which_way { palette.strong } else { palette.faint }
+    ui.label(key_hints(app), style: style, width: :fill)
     if app.night.is_over() { route_caption(app) }
   })
 }
 
 fn key_hints(app: App) -> Str {
   if app.asks_to_quit { return quit_hints }
+  if app.asks_which_way {
+    return "Chase which way?   ←↑↓→ chase   any other key cancel"
+  }
+
   if app.night.is_over() { return "n new night   r same night   q quit" }
-  "←↑↓→ gallop  Space kick  g graze  b bleat  Tab routes  ? help  q quit"
+  "←↑↓→ gallop  Space kick  g graze  b bleat  c chase  Tab routes  ? help  q quit"
 }
 
 fn route_caption(app: App) {

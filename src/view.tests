@@ -186,7 +186,7 @@ test "no one key ends a night that's under way, and after q, any but y only with
 test "asking to quit, and then staying, changes nothing all night long" (seed: u32) {
   var app = App.new(seed), session = ui.Session.new((80, 24)), rng = random.stream(seed, 1)
   var unasked = copy app, unasked_session = ui.Session.new((80, 24))
-  playing_keys = ["w", "a", "s", "d", " ", "g", "b", "\t", "?"]
+  playing_keys = ["w", "a", "s", "d", " ", "g", "b", "ca", "cs", "\t", "?"]
   answers = keyboard().filter(key => key != :char('y'))
   while not app.night.is_over() {
     if app.night.minute > 0 {
@@ -235,7 +235,7 @@ fn working_keys(typed: Str) -> List<Key> {
 test "before dawn, each key that the bottom line offers works" {
   typed = each("", "a\t")
   (offered, working) = (offered_keys(screen_after(typed)), working_keys(typed))
-  expect offered.size == 10 and offered.all(key => working.has(key))
+  expect offered.size == 11 and offered.all(key => working.has(key))
 }
 
 test "at dawn, the bottom line offers just the keys that work" {
@@ -262,7 +262,7 @@ test "a splash throws up spray, which settles by itself" {
 test "nothing on the screen is cut short, all night long" (seed: u32) {
   var app = App.new(seed), session = ui.Session.new((80, 24)), player = random.stream(seed, 1)
   while not app.night.is_over() {
-    session.send_keys(["w", "a", "s", "d", " ", "g", "b", "\t"][player.below(8)])
+    session.send_keys(["w", "a", "s", "d", " ", "g", "b", "c", "\t"][player.below(9)])
     expect not render(edit session, edit app).contains("…")
   }
 }
@@ -277,6 +277,7 @@ fn keys_for(action: Action) -> List<Text> {
     :kick_gate => [" "]
     :graze => ["g"]
     :bleat => ["b"]
+    :chase(way) => keys_for(:gallop(way)).map(key => "c{key}")
   }
 }
 
@@ -323,8 +324,15 @@ test "each key does its action, and the screen keeps up, all night long" (seed: 
 
     check_board(render(edit session, edit app), night, traced_after(tabs))
     action = Player.keen.choose(night, edit rng)
+    var keys = rng.choice(keys_for(action)) else panic("each action has a key")
+
+    // With no flock beside the horse, c doesn't ask which way.
+    if action is :chase(_) and model.flocks_beside(night.glen, night.horse).is_empty() {
+      keys = "c"
+    }
+
     night.act(action) catch _ {}
-    session.send_keys(rng.choice(keys_for(action)) else panic("each action has a key"))
+    session.send_keys(keys)
     while render(edit session, edit app).contains("°") { session.advance(spray_frame_time) }
   }
 
