@@ -49,6 +49,14 @@ test "Ctrl-C always ends the game at once, and isn't a success" {
   expect main() == 130
 }
 
+test "Ctrl-C ends the game while it asks which way to chase" {
+  run_as_written()
+  Env.arguments = ["--night", "1"]
+  Stdin.after(1s, "\rsdc")
+  Stdin.after(2s, "\x03")
+  expect main() == 130 and last_screen().contains("Chase which way?")
+}
+
 test "the terminal is put back after SIGTERM" {
   run_as_written()  // If the signal were lost, the program would rightly keep running.
   Signals.after(1s, :term)

@@ -2,6 +2,7 @@
 import crc
 import random
 import extra/tui { Frame, Mods }
+import ./grid { Direction }
 import ./model
 import ./night { Night }
 import ./players { Player }
@@ -202,6 +203,62 @@ test "asking to quit, and then staying, changes nothing all night long" (seed: u
   }
 
   expect not session.has_quit()
+}
+
+const chase_question = "Chase which way?"
+
+test "c asks on the bottom line, and leaves the rest of the screen in view" {
+  (before, asking) = (trimmed_lines(screen_after("sd\t")), trimmed_lines(screen_after("sd\tc")))
+  expect asking[23].starts_with(chase_question) and asking[..23] == before[..23]
+}
+
+test "q only withdraws the chase's question, and then the gallop keys gallop again" {
+  expect screen_after("sdcq") == screen_after("sd") and screen_after("sdcq").contains("Dawn in 148")
+  expect screen_after("sdcqa") == screen_after("sda") and not quits_after("sdcq")
+}
+
+test "each gallop key answers the chase's question, and any other key only withdraws it" {
+  var start = App.new(1), opening = ui.Session.new((80, 24))
+  opening.send_keys("sd")
+  _ = render(edit opening, edit start)
+  mods = each(Mods.plain, :ctrl)
+  for key in keyboard().filter(key => (key, mods) != (:char('c'), :ctrl)) {
+    var app = copy start, expected = copy start, session = ui.Session.new((80, 24))
+    if mods == :plain and way_of(key) is some(way) { expected.act(:chase(way)) }
+    session.send_keys("c")
+    session.send_event(:key(key, mods))
+    expect render(edit session, edit app) == render(edit opening, edit expected)
+    expect not session.has_quit()
+  }
+}
+
+fn way_of(key: Key) -> Direction? {
+  match key {
+    :left | :char('a' | 'h') => :west
+    :up | :char('w' | 'k') => :north
+    :down | :char('s' | 'j') => :south
+    :right | :char('d' | 'l') => :east
+    else => none
+  }
+}
+
+test "the chase's question waits while the terminal is too small" {
+  var app = App.new(1), session = ui.Session.new((80, 24))
+  session.send_keys("sdc")
+  asking = render(edit session, edit app)
+  session.resize((79, 24))
+  session.send_keys("d")
+  expect render(edit session, edit app).contains("80 by 24")
+  session.resize((80, 24))
+  expect render(edit session, edit app) == asking
+}
+
+test "b and c do nothing behind the help page, or at dawn, even beside a flock" {
+  keys: Text = each("b", "c", "cd")
+  expect screen_after("sd?{keys}\r") == screen_after("sd")
+  whole_night = "sdb" + "g".repeat(147)
+  expect screen_after(whole_night + keys) == screen_after(whole_night)
+  expect quits_after(whole_night + keys + "q")
 }
 
 // Each entry on the bottom line begins with the name of its keys.
