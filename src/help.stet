@@ -15,11 +15,11 @@ const horse_picture: List<Text> = [
 
 const story: List<Text> = [
   "You are a kelpie. Collect villagers, and get as many as you can into the loch before dawn. Each rider aboard at a splash scores one.",
-  "A turn raises a rider's suspicion by the distance that it adds to their shortest open route. Once it's past their limit, they hop off at the next junction. But nobody blames a horse for going round a shut gate or a flock, and from the shore it's too late to jump.",
+  "A turn raises a rider's suspicion by the distance that it adds to their shortest open route. Once it's past their limit, they hop off at the next junction. But nobody blames a horse for going round a shut gate or a flock, and from the shore it's too late to jump.\nLead or chase a flock to close a rider's best route.",
 ]
 
 pub fn show() {
-  ui.column(width: :fixed(80), gap: 1, padding: (2, 1), () => {
+  ui.column(width: :fixed(80), gap: 1, padding: (2, 0), () => {
     ui.row(gap: 2, () => {
       ui.column(width: :fixed(20), () => portrait())
       ui.column(width: :fill, gap: 1, () => {
@@ -50,6 +50,8 @@ fn symbols() {
   entry("[ ]", palette.caution, "an open gate")
   entry("[X]", palette.danger, "a shut gate")
   entry("baa→", palette.strong, "a flock, filling a lane")
+  entry("BAA→", palette.strong, "a flock, following you")
+  entry("zzz→", palette.strong, "a chased flock, dozing")
   entry("═══", palette.water, "a way into the loch")
 }
 
@@ -57,6 +59,8 @@ fn keys() {
   entry("←↑↓→", palette.strong, "gallop (or wasd, or hjkl)")
   entry("Space", palette.strong, "kick the gate beside you")
   entry("g", palette.strong, "graze for a minute")
+  entry("b", palette.strong, "bleat: lead a flock, or let it go")
+  entry("c ←↑↓→", palette.strong, "chase a flock beside you that way")
   entry("Tab", palette.strong, "show each villager's route")
   entry("?", palette.strong, "show this page")
   entry("q", palette.strong, "quit")

@@ -104,6 +104,18 @@ test "the help fits on the screen, and the game waits behind it" {
   expect screen_after("a?dg" + each("\r", " ", "?")) == screen_after("a")
 }
 
+test "the help explains the keys and symbols for working the sheep, and what they're good for" {
+  expect screen_after("?").contains(
+    each(
+      "b      bleat: lead a flock, or let it go",
+      "c ←↑↓→ chase a flock beside you that way",
+      "BAA→   a flock, following you",
+      "zzz→   a chased flock, dozing",
+      "Lead or chase a flock to close a rider's best route.",
+    )
+  )
+}
+
 test "the game waits while the terminal is too small to show it" {
   var app = App.new(1), session = ui.Session.new(each((79, 24), (80, 23)))
   session.send_keys("ad")
