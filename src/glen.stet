@@ -49,11 +49,21 @@ pub fn Lane.touches(self, at: Junction) -> Bool {
 }
 
 pub fn Flock.fills(self, a: Junction, b: Junction) -> Bool {
+  // The claims about working the sheep rest on this, so it has one of its own too.
+  claim result == (min(a, b) == min(@from, @to) and max(a, b) == max(@from, @to))
+
   (@from, @to) == (a, b) or (@from, @to) == (b, a)
 }
 
 // The index of the flock that's following the horse.
-pub fn Glen.follower(self) -> Size? { @flocks.find_where(flock => flock.mood is :following) }
+pub fn Glen.follower(self) -> Size? {
+  claim match result {
+    some(index) => index < @flocks.size and @flocks[index].mood is :following
+    none => every flock in @flocks { flock.mood is not :following }
+  }
+
+  @flocks.find_where(flock => flock.mood is :following)
+}
 
 // Whether `leg` runs along a lane that has no shut gate and no flock.
 pub spec fn Glen.is_passable(self, leg: Leg) -> Bool {

@@ -6,17 +6,23 @@ import ./routes { Leg }
 
 // The follower is let go. If there's none, the first flock beside the horse turns and follows.
 pub fn after_bleat(glen: Glen, horse: Junction) -> List<Flock> {
+  claim fails == (glen.follower() is none and not has_flock_beside(glen, horse))
+  claim if succeeds and (glen.follower() else first_flock_beside(glen, horse)) is some(index) {
+    (was, now) = (glen.flocks[index], result[index])
+    is_only_change(glen.flocks, result, index)
+      and if was.mood is :following {
+        now == Flock { ..was, mood: :wandering }
+      } else {
+        now.mood is :following and now.to == horse and now.fills(was.from, was.to)
+      }
+  }
+
   var flocks = glen.flocks
   if glen.follower() is some(index) {
     flocks[index].mood = :wandering
   } else {
     index = first_flock_beside(glen, horse) else fail Obstacle.no_flock
-    Flock { from, to, .. } = flocks[index]
-    flocks[index] = Flock {
-      from: if from == horse { to } else { from },
-      to: horse,
-      mood: :following,
-    }
+    flocks[index] = Flock { from: far_end(flocks[index], horse), to: horse, mood: :following }
   }
 
   flocks
@@ -24,6 +30,17 @@ pub fn after_bleat(glen: Glen, horse: Junction) -> List<Flock> {
 
 // The follower enters the lane that the horse is taking. If that isn't free, it's let go.
 pub fn after_gallop(glen: Glen, turn: Leg) -> List<Flock> {
+  claim if glen.follower() is some(index) {
+    is_only_change(glen.flocks, result, index)
+      and if is_free(glen, turn.from, turn.to) {
+        result[index] == Flock { from: turn.from, to: turn.to, mood: :following }
+      } else {
+        result[index] == Flock { ..glen.flocks[index], mood: :wandering }
+      }
+  } else {
+    result == glen.flocks
+  }
+
   var flocks = glen.flocks
   index = glen.follower() else return flocks
   if is_free(glen, turn.from, turn.to) {
@@ -35,28 +52,86 @@ pub fn after_gallop(glen: Glen, turn: Leg) -> List<Flock> {
   flocks
 }
 
-// A flock that lies this way is driven out of its far end. Otherwise the follower goes this way, or
-// else the first flock beside the horse does. The one that's chased then dozes.
+// If the lane this way is free, the follower goes into it, or else the first flock beside the horse
+// does. If it holds a flock, that one is driven out of its far end. The chased flock then dozes.
 pub fn after_chase(glen: Glen, horse: Junction, direction: Direction) -> List<Flock> {
+  claim succeeds == can_chase(glen, horse, direction)
+  claim if succeeds and grid.neighbor(horse, direction) is some(next) {
+    any index, now in result {
+      is_only_change(glen.flocks, result, index)
+        and now.mood is :dozing
+        and if is_free(glen, horse, next) {
+          (now.from, now.to) == (horse, next)
+            and (glen.follower() else first_flock_beside(glen, horse)) == index
+        } else {
+          glen.flocks[index].fills(horse, next)
+            and now.from == next
+            and way_out(glen, next, direction) == now.to
+        }
+    }
+  }
+
   first = first_flock_beside(glen, horse) else fail Obstacle.no_flock
   next = grid.neighbor(horse, direction) else fail Obstacle.no_lane
   var flocks = glen.flocks
-  if flock_between(glen, horse, next) is some(index) {
+  if is_free(glen, horse, next) {
+    flocks[glen.follower() else first] = Flock { from: horse, to: next, mood: :dozing }
+  } else {
+    index = flock_between(glen, horse, next) else fail why_shunned(glen, horse, next)
     to = way_out(glen, next, direction) else fail Obstacle.nowhere_to_run
     flocks[index] = Flock { from: next, to, mood: :dozing }
-  } else {
-    lane = glen.lanes.first_where(lane => lane.joins(horse, next)) else fail Obstacle.no_lane
-    if lane.gate is not none { fail Obstacle.sheep_shun_gates }
-    if lane.touches(glen.loch) { fail Obstacle.sheep_shun_water }
-    flocks[glen.follower() else first] = Flock { from: horse, to: next, mood: :dozing }
   }
 
   flocks
 }
 
+// Why a way that holds no flock isn't free.
+fn why_shunned(glen: Glen, a: Junction, b: Junction) -> Obstacle {
+  lane = glen.lanes.first_where(lane => lane.joins(a, b)) else return :no_lane
+  if lane.gate is none { :sheep_shun_water } else { :sheep_shun_gates }
+}
+
+// Whether there's a flock beside the horse, and the lane this way is free or holds a flock that has
+// somewhere to run.
+pub spec fn can_chase(glen: Glen, horse: Junction, direction: Direction) -> Bool {
+  next = grid.neighbor(horse, direction) else return false
+  holds_flock = any flock in glen.flocks { flock.fills(horse, next) }
+  has_flock_beside(glen, horse)
+    and (is_free(glen, horse, next)
+      or (holds_flock and any to: Junction { is_way_out(glen, next, to) }))
+}
+
+spec fn is_only_change(before: [Flock], after: [Flock], changed: Int) -> Bool {
+  after.size == before.size
+    and every index, flock in before { index == changed or after[index] == flock }
+}
+
+spec fn is_way_out(glen: Glen, at: Junction, to: Junction) -> Bool {
+  grid.steps_between(at, to) == 1 and is_free(glen, at, to)
+}
+
+// Where a neighboring junction comes in the order west, north, south, east.
+spec fn rank(at: Junction, next: Junction) -> Int {
+  if grid.is_step(at, :west, next) { return 1 }
+  if grid.is_step(at, :north, next) { return 2 }
+  if grid.is_step(at, :south, next) { 3 } else { 4 }
+}
+
 // Where a flock that's driven through this junction heads for: straight on if that lane is free, or
 // else along the first that is.
 fn way_out(glen: Glen, at: Junction, straight_on: Direction) -> Junction? {
+  claim if result is some(to) { is_way_out(glen, at, to) }
+  claim every other: Junction {
+    if is_way_out(glen, at, other) {
+      result is some(to)
+        and if grid.is_step(at, straight_on, other) {
+          to == other
+        } else {
+          grid.is_step(at, straight_on, to) or rank(at, to) <= rank(at, other)
+        }
+    }
+  }
+
   for direction in [straight_on, :west, :north, :south, :east] {
     if grid.neighbor(at, direction) is some(to) and is_free(glen, at, to) { return to }
   }
@@ -64,8 +139,30 @@ fn way_out(glen: Glen, at: Junction, straight_on: Direction) -> Junction? {
   none
 }
 
+spec fn is_beside(flock: Flock, at: Junction) -> Bool {
+  (flock.from == at or flock.to == at) and grid.steps_between(flock.from, flock.to) == 1
+}
+
+pub spec fn has_flock_beside(glen: Glen, at: Junction) -> Bool {
+  any flock in glen.flocks { is_beside(flock, at) }
+}
+
+// The end of a flock's lane that isn't `near`.
+fn far_end(flock: Flock, near: Junction) -> Junction {
+  if flock.from == near { flock.to } else { flock.from }
+}
+
 // Returns the flock's index. It looks west, north, south and then east.
 pub fn first_flock_beside(glen: Glen, at: Junction) -> Size? {
+  claim (result is not none) == has_flock_beside(glen, at)
+  claim if result is some(index) {
+    index < glen.flocks.size and is_beside(glen.flocks[index], at) and every other in glen.flocks {
+      if is_beside(other, at) {
+        rank(at, far_end(glen.flocks[index], at)) <= rank(at, far_end(other, at))
+      }
+    }
+  }
+
   for direction in Direction.all {
     next = grid.neighbor(at, direction) else continue
     if flock_between(glen, at, next) is some(index) { return index }
@@ -79,5 +176,9 @@ fn flock_between(glen: Glen, a: Junction, b: Junction) -> Size? {
 }
 
 fn is_free(glen: Glen, a: Junction, b: Junction) -> Bool {
+  claim result
+    == (glen.is_on_pasture(Flock { from: a, to: b })
+      and every flock in glen.flocks { not flock.fills(a, b) })
+
   glen.lanes.any(lane => lane.joins(a, b) and glen.suits_flock(lane))
 }

@@ -15,7 +15,7 @@ const flock_count = 3
 
 pub fn generate(edit rng: Rng) -> Glen {
   claim layout.are_well_laid(result.lanes) and layout.is_joined_up(result.lanes, result.loch)
-  claim every flock in result.flocks { result.is_on_pasture(flock) }
+  claim every flock in result.flocks { result.is_on_pasture(flock) and flock.mood is :wandering }
 
   inland = grid.junctions().filter(at => neighbors(at).size == 4)
   loch = rng.choice(inland) else panic("the grid has a middle")

@@ -36,6 +36,13 @@ pub type Night {
   claim layout.are_well_laid(@glen.lanes) and layout.is_joined_up(@glen.lanes, @glen.loch)
   claim every flock in @glen.flocks { @glen.is_on_pasture(flock) }
 
+  // At most one flock follows, and it's beside the horse and facing it.
+  claim every index, flock in @glen.flocks {
+    if flock.mood is :following {
+      flock.to == @horse and every other in @glen.flocks[..index] { other.mood is not :following }
+    }
+  }
+
   // Each villager who is waiting has a junction to themselves, so the map can show them all.
   claim every slot, villager in @villagers {
     if villager.status is :waiting(at) {
@@ -134,8 +141,8 @@ pub fn Night.act(edit self, action: Action) {
       :gallop(direction) => @glen.is_barred(@horse, direction, obstacle)
       :kick_gate => obstacle == :no_gate and not @glen.has_gate_beside(@horse)
       :graze => false
-      :bleat => obstacle == :no_flock and herding.first_flock_beside(@glen, @horse) is none
-      :chase(_) => true
+      :bleat => obstacle == :no_flock and not herding.has_flock_beside(@glen, @horse)
+      :chase(direction) => not herding.can_chase(@glen, @horse, direction)
     }
   }
 
@@ -196,17 +203,23 @@ pub fn Night.act(edit self, action: Action) {
   }
 
   were_gone = @villagers.map(villager => villager.status is :gone(_))
-  flocks = @herded(action)
   minutes = match action {
     :gallop(direction) => @gallop(direction)
     :kick_gate => {
       _ = @glen.swing_gate(@horse)
       1
     }
-    :graze | :bleat | :chase(_) => 1
+    :graze => 1
+    :bleat => {
+      @glen.flocks = herding.after_bleat(@glen, @horse)
+      1
+    }
+    :chase(direction) => {
+      @glen.flocks = herding.after_chase(@glen, @horse, direction)
+      1
+    }
   }
 
-  @glen.flocks = flocks
   @pass_time(minutes)
   @replace_villagers(were_gone)
 }
@@ -219,7 +232,7 @@ spec fn turned_out(before: [Villager], expected: [Villager], after: [Villager]) 
 }
 
 // The flocks once the action has taken effect, and before any time passes.
-fn Night.herded(self, action: Action) -> List<Flock> {
+spec fn Night.herded(self, action: Action) -> List<Flock> fails Obstacle {
   match action {
     :gallop(direction) => herding.after_gallop(@glen, @glen.leg_from(@horse, direction))
     :bleat => herding.after_bleat(@glen, @horse)
@@ -233,6 +246,7 @@ fn Night.gallop(edit self, direction: Direction) -> Length {
   turn = @glen.leg_from(@horse, direction)
   riders = @villagers.count(villager => villager.status is :aboard)
   @villagers = @forecast(direction)
+  @glen.flocks = herding.after_gallop(@glen, turn)
   @horse = turn.to
   if @horse == @glen.loch { @score += riders }
   turn.length
