@@ -1,6 +1,7 @@
 // The web of lanes, and the gates and flocks that close them.
 import random { Rng }
 import ./grid { Direction, Junction }
+import ./layout
 import ./routes { Leg, Length }
 
 pub type Gate = open | shut
@@ -186,6 +187,7 @@ pub spec fn Glen.is_on_pasture(self, flock: Flock) -> Bool {
 
 pub fn Glen.move_flocks(edit self, edit rng: Rng) {
   claim @have_flocks_moved(old @flocks)
+  claim if layout.are_apart(old @flocks) { layout.are_apart(@flocks) }
 
   for index in 0..@flocks.size {
     match @flocks[index].mood {

@@ -16,6 +16,7 @@ const flock_count = 3
 pub fn generate(edit rng: Rng) -> Glen {
   claim layout.are_well_laid(result.lanes) and layout.is_joined_up(result.lanes, result.loch)
   claim every flock in result.flocks { result.is_on_pasture(flock) and flock.mood is :wandering }
+  claim layout.are_distinct(result.lanes) and layout.are_apart(result.flocks)
 
   inland = grid.junctions().filter(at => neighbors(at).size == 4)
   loch = rng.choice(inland) else panic("the grid has a middle")
@@ -33,6 +34,7 @@ pub fn generate(edit rng: Rng) -> Glen {
 
 fn neighbors(at: Junction) -> List<Junction> {
   claim every other: Junction { result.has(other) == (grid.steps_between(at, other) == 1) }
+  claim result.all_distinct(other => other)
 
   Direction.all.filter_map(direction => grid.neighbor(at, direction))
 }
@@ -43,10 +45,19 @@ fn add_dry_lanes(edit glen: Glen, edit rng: Rng) {
   proved require grid.column(glen.loch) > 0 and grid.row(glen.loch) > 0
   claim if layout.are_well_laid(old glen.lanes) { layout.are_well_laid(glen.lanes) }
   claim layout.is_joined_up(glen.lanes, glen.loch)
+  claim if (old glen.lanes).is_empty() {
+    layout.are_distinct(glen.lanes) and every lane in glen.lanes { not lane.touches(glen.loch) }
+  }
 
   var pairs = dry_pairs(glen.loch), joined = UnionFind.new(), gates = 0, loops = 0
+  spec in_order = pairs
   rng.shuffle(edit pairs)
+  proof permutation_distinct(pairs, in_order, pair => pair)
   for done, (a, b) in pairs {
+    invariant if (old glen.lanes).is_empty() {
+      layout.are_distinct(glen.lanes) and every lane in glen.lanes { pairs[..done].has(lane.ends) }
+    }
+
     invariant every pair in pairs[..done] {
       joined.smallest_in_set(pair.0) == joined.smallest_in_set(pair.1)
     }
@@ -115,6 +126,7 @@ spec fn is_dry_pair(pair: (Junction, Junction), loch: Junction) -> Bool {
 // Each pair of neighboring junctions, apart from those with the loch.
 fn dry_pairs(loch: Junction) -> List<(Junction, Junction)> {
   claim every pair: (Junction, Junction) { result.has(pair) == is_dry_pair(pair, loch) }
+  claim result.all_distinct(pair => pair)
 
   var pairs = List<(Junction, Junction)>()
   for done, a in grid.junctions() {

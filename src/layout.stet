@@ -1,5 +1,5 @@
 // What makes a glen playable. These are only used in claims.
-import ./glen { Glen, Lane }
+import ./glen { Flock, Glen, Lane }
 import ./grid { Junction }
 import ./routes { Leg }
 
@@ -14,6 +14,20 @@ pub spec fn are_well_laid(lanes: [Lane]) -> Bool {
           or other.gate is none
           or not (other.touches(lane.ends.0) or other.touches(lane.ends.1))
       }
+  }
+}
+
+// Whether no two lanes join the same pair of junctions.
+pub spec fn are_distinct(lanes: [Lane]) -> Bool {
+  every index, lane in lanes {
+    every other in lanes[..index] { not other.joins(lane.ends.0, lane.ends.1) }
+  }
+}
+
+// Whether no two flocks share a lane.
+pub spec fn are_apart(flocks: [Flock]) -> Bool {
+  every index, flock in flocks {
+    every other in flocks[..index] { not other.fills(flock.from, flock.to) }
   }
 }
 

@@ -35,6 +35,7 @@ pub type Night {
   // The glen stays playable, however the gates swing and the flocks wander.
   claim layout.are_well_laid(@glen.lanes) and layout.is_joined_up(@glen.lanes, @glen.loch)
   claim every flock in @glen.flocks { @glen.is_on_pasture(flock) }
+  claim layout.are_distinct(@glen.lanes) and layout.are_apart(@glen.flocks)
 
   // At most one flock follows, and it's beside the horse and facing it.
   claim every index, flock in @glen.flocks {
