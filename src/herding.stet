@@ -149,6 +149,8 @@ pub spec fn has_flock_beside(glen: Glen, at: Junction) -> Bool {
 
 // The end of a flock's lane that isn't `near`.
 fn far_end(flock: Flock, near: Junction) -> Junction {
+  claim if is_beside(flock, near) { flock.fills(near, result) }
+
   if flock.from == near { flock.to } else { flock.from }
 }
 
