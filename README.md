@@ -15,13 +15,15 @@ It needs a UTF-8 terminal of at least 80 by 24.
 | arrows, `wasd` or `hjkl` | Gallop to the next junction, which takes a minute for each furlong |
 | Space | Kick the gate beside you open or shut, which takes a minute |
 | `g` | Graze for a minute |
+| `b` | Bleat, to make a flock beside you follow, or to let your follower go. It takes a minute |
+| `c`, then a gallop key | Chase a flock that way, which takes a minute. Any other key, even `q`, only withdraws the question |
 | Tab | Show each villager's shortest open route in turn. A line below the map names them and their destination, and says if no route is open or their ride has ended |
 | `?` | Explain the map's symbols |
 | `q` | Quit. From your first action until dawn it asks first: `y` quits, and any other key only withdraws the question |
 | Ctrl-C | Quit at once |
 | `n`, `r` | At dawn, play a new night, or the same one again |
 
-A turn raises a rider's suspicion by the distance that it adds to their shortest open route. Once it's past their limit, they hop off at the next junction. But they only count lanes that are open, so kick a gate shut or wait for a flock, and the road to the loch may become the honest one.
+A turn raises a rider's suspicion by the distance that it adds to their shortest open route. Once it's past their limit, they hop off at the next junction. But they only count lanes that are open, so kick a gate shut or put a flock in the way, and the road to the loch may become the honest one.
 
 A newcomer can be ducked for a suspicion of 11 at most, and their limit is at most 2 under what it takes. That's reckoned as the gates stand when they come out, and without the flocks. Only if no free junction has a destination that needs 11 at most may a newcomer need more, and their limit still stops at 9.
 
@@ -32,13 +34,27 @@ The table below the map says how far each rider has to go, and what each turn wo
 
 Ten is a good night's work, and twenty is a legend's.
 
+### Working the sheep
+
+| On the map | The flock |
+|-|-|
+| `baa→` | Wanders on when the sheep move, every five minutes |
+| `BAA→` | Follows you, and never wanders |
+| `zzz→` | Dozes after a chase. When the sheep next move, it only wakes |
+
+The arrow shows which way it faces. Each closes its lane to you, to riders' routes and to other flocks. A flock is *beside* you if its lane ends at your junction. A lane is *free* if it has no gate and no flock, and isn't a way into the loch. *First* means in the order west, north, south, east.
+
+**Lead a flock to close the lane behind you,** so that no rider expects you to turn back. At `b`, the first flock beside you turns and follows, entering each lane that you take. It's left behind at a gate or the loch, and another `b` lets it go. On night 196, `a b w d d s a` ducks Davina without raising a doubt.
+
+**Chase a flock to close a rider's best route, or to clear your own.** Press `c` and a direction. If that lane is free, your follower goes into it, or else the first flock beside you does. If it holds a flock, that one runs out of the far end into a free lane: straight on if it can, or else the first. A chased flock dozes, and can be led or chased again. On night 160, `s d c s a w` ducks Eachann.
+
 ## What's proved
 
 These hold on every night, whatever the player does, unless the game crashes.
 
 **Riders**
 - The route that a rider expects is open, and no open route is shorter. It passes no shut gate and no flock, and doesn't enter the loch.
-- A turn on dry land raises a rider's suspicion by exactly what it adds to that route, as the lanes stood when the key was pressed. Following any shortest route adds nothing, and nor does kicking a gate or grazing. Suspicion never falls.
+- A turn on dry land raises a rider's suspicion by exactly what it adds to that route, as the lanes stood when the key was pressed. Following any shortest route adds nothing, and nor does kicking a gate, grazing, bleating or chasing. Suspicion never falls.
 - The lane into the loch raises no suspicion, and nor does any turn while a rider has no open route.
 - Nobody rides on past their limit. Nobody leaves within it, except at their destination or in the loch.
 - The score rises by the number of riders aboard at a splash, and in no other way.
@@ -47,15 +63,20 @@ These hold on every night, whatever the player does, unless the game crashes.
 - A newcomer's limit is at most 2 under what the game reckons that ducking them needs, whenever any junction that it finds free has a destination that allows that. The reckoning, and which junctions are free, are only tested.
 
 **The horse**
-- A gallop goes along one lane in the direction asked, at a minute a furlong, and never sets off into a shut gate or a flock. A flock that enters the lane later doesn't stop it. Kicking and grazing take a minute, and leave the horse where it is.
-- A gallop is only refused if there's no lane, a shut gate or a flock that way, and a kick if there's no gate beside the horse. Grazing never is. An action that's refused changes nothing in the night.
+- A gallop goes along one lane in the direction asked, at a minute a furlong, and never sets off into a shut gate or a flock. A flock that enters the lane later doesn't stop it. Kicking, grazing, bleating and chasing take a minute, and leave the horse where it is.
+- A gallop is only refused if there's no lane, a shut gate or a flock that way, and a kick if there's no gate beside the horse. A bleat is only refused if there's no flock beside the horse. A chase is refused then too, and otherwise only if the lane that way is neither free nor holds a flock with somewhere to run. Grazing never is. An action that's refused changes nothing in the night.
 - No action hangs, and the night is over once 150 minutes have passed.
+
+**The sheep**
+- At most one flock follows the horse, and it's always beside the horse, facing it.
+- No two flocks share a lane, and none is in a gated lane or a way into the loch.
+- A bleat, a chase or a gallop with a follower changes just one flock: the one that "Working the sheep" names, in the way that it says. That comes after a turn is judged, and before any time passes.
+- At every fifth minute, even in the middle of a gallop, each wandering flock goes on by one lane or turns around. A dozing flock only wakes, and a follower stays as it is. Nothing else changes a flock.
 
 **The glen**
 - A kick swings the one gate beside the horse. Nothing else changes a gate, and nothing changes a lane, a place or the loch.
-- At every fifth minute, even in the middle of a gallop, each flock goes on by one lane or turns around. Flocks move at no other time, and keep off gated lanes and the ways into the loch.
 - However the gates stand, only a flock can cut one dry junction off from another.
-- Each lane joins two neighboring junctions, a gated lane is one furlong long, and no junction has two gates.
+- Each lane joins two neighboring junctions, and is the only one that does. A gated lane is one furlong long, and no junction has two gates.
 - By the game's own reckoning, at least half of the junctions where a villager can wait have a destination that needs 11 at most at dusk. That's checked each time a night is made, and the game would crash if 100 glens in a row fell short. About one in 160 does.
 
 ## What's only tested
@@ -65,11 +86,13 @@ The proofs stop at the rules. They say nothing of the keys or the screen.
 - That each key does its action, and that the map, the table, its forecasts, the route and the name that Tab shows, and the news are true. These are checked at each step of whole nights, and the map and the table cell by cell.
 - That a forecast's color matches its danger, that each villager has a color of their own, which their route shares, and that the horse is in reverse video. Other colors aren't checked.
 - That `q` asks first while a night is under way, and that staying changes nothing.
+- That `c` asks which way, that only a gallop key answers, and that a refused chase is given the right reason.
+- That news of a flock fits beside the longest news of villagers.
+- That a night with no bleat or chase plays as it did before there were any. Four such nights are compared screen by screen.
 - That the bottom line offers only keys that work.
 - That the game rightly reckons what a ducking needs, which junctions are free, and whether a glen falls short, and that it only replaces a glen that does.
-- That no two lanes join the same pair of junctions. If two did, the proofs would let the horse pass a shut gate by the other lane.
 - That a glen has six places, three flocks, some gates and two ways into the loch.
-- That flocks keep apart, and only turn around when they can't go on.
+- That wandering flocks only turn around when they can't go on.
 - How a newcomer's name and destination are chosen, that they have a way to the loch, and that their limit suits it.
 - That nothing crashes. Indexes and arithmetic are checked at run time, and so is that nobody acts after dawn.
 
