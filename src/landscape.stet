@@ -134,7 +134,15 @@ fn dry_pairs(loch: Junction) -> List<(Junction, Junction)> {
       pairs.has(pair) == (is_dry_pair(pair, loch) and pair.0 < done)
     }
 
-    for b in neighbors(a) {
+    prove a == done
+    around = neighbors(a)
+    for tried, b in around {
+      invariant every pair: (Junction, Junction) {
+        pairs.has(pair)
+          == (is_dry_pair(pair, loch)
+            and (pair.0 < a or (pair.0 == a and around[..tried].has(pair.1))))
+      }
+
       if a < b and a != loch and b != loch { pairs.push((a, b)) }
     }
   }
