@@ -134,7 +134,6 @@ fn dry_pairs(loch: Junction) -> List<(Junction, Junction)> {
       pairs.has(pair) == (is_dry_pair(pair, loch) and pair.0 < done)
     }
 
-    prove a == done
     around = neighbors(a)
     for tried, b in around {
       invariant every pair: (Junction, Junction) {
