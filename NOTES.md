@@ -1,7 +1,7 @@
 # Notes
 
 ## Open questions
-None.
+- Should a flock within earshot come through an open gate, or down to a horse in the loch? The ticket on calling makes no exception for those lanes, but rule 12 keeps flocks out of them. Rule 12 stands, so such a flock can't come.
 
 ## Rules that must always hold
 1. A rider's suspicion rises by just the distance that my turn adds to their shortest open route, and by nothing else. It never falls.
@@ -17,6 +17,8 @@ None.
 11. At most one flock follows me, and it's always beside me, facing me.
 12. No two flocks ever share a lane, and none is ever in a gated lane or a way into the loch.
 13. A night on which no bleat or chase takes effect plays just as it did before the horse could work the sheep.
+14. A bleat calls one flock at most, and brings it just one lane.
+15. With a flock beside me, a bleat calls no other, and moves none out of its lane.
 
 ## Other rules
 - Five villagers are out at once, and the horse can carry them all, which the map shows as `♞A-E`. One who is waiting mounts as soon as the horse reaches their junction, and never tires of waiting.
@@ -31,16 +33,20 @@ None.
 - The horse starts in the loch. It has two ways in, and the horse may leave by either.
 - Lanes are 1 to 3 furlongs long. A gated lane is always 1, a junction has one gate at most, and only the horse moves gates.
 - A flock is *beside* the horse if its lane ends at the horse's junction. A lane is *free* if it has no gate and no flock, and isn't a way into the loch. *First* means in the order west, north, south, east.
+- A flock is *within earshot* if its lane ends at a junction that's one gallop from the horse. The lanes' lengths, the way it faces and whether it's dozing don't matter.
 - There are three flocks, and the sheep move every five minutes. A flock that wanders goes on into a free lane, or turns around if there's none. A follower stays as it is, and a dozing flock only wakes.
 - Every flock closes its lane, whether it wanders, follows or dozes. On the map, it hides the lane's length.
 - A turn is judged before the flocks move, and a flock never stops a gallop that has begun.
 - A flock may pen the horse in, which must then chase it off or wait for it to leave. A follower won't leave until it's let go, and the news says so when one bars a gallop.
 - A bleat lets the follower go. If there's none, the first flock beside the horse turns to face it and follows, even one that was dozing.
+- With no flock beside the horse, a bleat calls one that's within earshot. It enters the lane between them, faces the horse and follows, and the news says that it has come to the call.
+- A called flock can only come into a free lane. Of the ways from the horse by which one can come, the first is taken, and then the first flock as seen from that junction.
+- If no flock can come, the bleat is refused. The news blames the gate or the loch if a flock is just beyond such a lane, and otherwise says that none is within earshot. It blames a shut gate too, since kicking it open wouldn't help.
 - Once a gallop is judged, and before any time passes, the follower enters the horse's lane and faces its way. At a gate or a way into the loch, it stays where it is and is let go.
 - A chase toward a free lane sends the follower into it, or else the first flock beside the horse. A chase toward a flock drives it out of its far end into a free lane: straight on if it can, or else the first. Any other chase is refused.
 - A chased flock faces the way that it ran, stops following, and dozes. Chasing another flock leaves the follower as it is.
 - A bleat or a chase takes effect before its minute passes. So if the sheep move during that action, a flock that was just let go or left behind wanders, and one that was just chased wakes.
-- With no flock beside the horse, `b` and `c` are refused at once. At dawn they do nothing.
+- With no flock beside the horse, `c` is refused at once, even if one is within earshot. At dawn, `b` and `c` do nothing.
 - While `c` asks which way, a gallop key answers and closes the question, even if the chase is refused. Ctrl-C quits. Every other key only withdraws it, even Tab, `?` and Ctrl-Z, and leaves the news as it was.
 - News of a flock that's left behind comes after any news of villagers, grumbles included. It's short enough to fit beside the longest, so it's never dropped.
 - The table shows `?` for a distance when no route is open.
