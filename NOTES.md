@@ -1,6 +1,7 @@
 # Notes
 
 ## Open questions
+- Is the 7 in case 2 of the ticket on calling a miscount? On night 151, after `s s b`, Ewan's shortest open route is 9: north 1, east 1, south 3 and east 4. The 3 is the flock's old lane, whose length it hid, and counting that as 1 gives 7. Rule 7 stands, so the table shows 9.
 - Should a flock within earshot come through an open gate, or down to a horse in the loch? The ticket on calling makes no exception for those lanes, but rule 12 keeps flocks out of them. Rule 12 stands, so such a flock can't come.
 
 ## Rules that must always hold

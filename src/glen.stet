@@ -31,6 +31,7 @@ pub type Obstacle =
   | follower
   | no_gate
   | no_flock
+  | out_of_earshot
   | sheep_shun_gates
   | sheep_shun_water
   | nowhere_to_run

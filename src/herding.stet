@@ -4,9 +4,11 @@ import ./glen { Flock, Glen, Obstacle }
 import ./grid { Direction, Junction }
 import ./routes { Leg }
 
-// The follower is let go. If there's none, the first flock beside the horse turns and follows.
+// The follower is let go. If there's none, the first flock beside the horse turns and follows. With
+// none beside it, one that's within earshot comes into the lane between them, and follows.
 pub fn after_bleat(glen: Glen, horse: Junction) -> List<Flock> {
-  claim fails == (glen.follower() is none and not has_flock_beside(glen, horse))
+  claim fails
+    == (glen.follower() is none and not has_flock_beside(glen, horse) and not can_call(glen, horse))
   claim if succeeds and (glen.follower() else first_flock_beside(glen, horse)) is some(index) {
     (was, now) = (glen.flocks[index], result[index])
     is_only_change(glen.flocks, result, index)
@@ -20,12 +22,38 @@ pub fn after_bleat(glen: Glen, horse: Junction) -> List<Flock> {
   var flocks = glen.flocks
   if glen.follower() is some(index) {
     flocks[index].mood = :wandering
-  } else {
-    index = first_flock_beside(glen, horse) else fail Obstacle.no_flock
+  } else if first_flock_beside(glen, horse) is some(index) {
     flocks[index] = Flock { from: far_end(flocks[index], horse), to: horse, mood: :following }
+  } else {
+    (index, from) = called_flock(glen, horse)
+    flocks[index] = Flock { from, to: horse, mood: :following }
   }
 
   flocks
+}
+
+// Returns the index of the first flock that can come to the horse, and the junction that it comes
+// through. Fails with the reason that none can.
+fn called_flock(glen: Glen, horse: Junction) -> (Size, Junction) {
+  var obstacle = Obstacle.out_of_earshot
+  for direction in Direction.all {
+    next = grid.neighbor(horse, direction) else continue
+    index = first_flock_beside(glen, next) else continue
+    if is_free(glen, horse, next) { return (index, next) }
+    reason = why_shunned(glen, horse, next)
+    if reason is not :no_lane { obstacle = reason }
+  }
+
+  fail obstacle
+}
+
+// Whether a free lane leads from the horse to `next`, and a flock's lane ends there.
+spec fn can_come_through(glen: Glen, horse: Junction, next: Junction) -> Bool {
+  is_way_out(glen, horse, next) and has_flock_beside(glen, next)
+}
+
+pub spec fn can_call(glen: Glen, horse: Junction) -> Bool {
+  any next: Junction { can_come_through(glen, horse, next) }
 }
 
 // The follower enters the lane that the horse is taking. If that isn't free, it's let go.

@@ -29,6 +29,8 @@ fn Game.distance(self, slot: Size) -> Text { @cells(16 + slot, 20, 6).trim() }
 
 fn Game.forecast_west(self, slot: Size) -> Text { @cells(16 + slot, 43, 9).trim() }
 
+fn Game.forecast_north(self, slot: Size) -> Text { @cells(16 + slot, 52, 9).trim() }
+
 fn Game.cells(self, row: Int, column: Int, count: Size) -> Text {
   @screen.lines()[row].char_list()[column..].first_items(count).map(cell => "{cell}").join("")
 }
@@ -95,10 +97,92 @@ test "of flocks to the west and the south, the western one follows" {
   expect after.lane([:west]) == "BAA→" and after.lane([:south]) == before.lane([:south])
 }
 
-test "with no flock beside the horse, b and c are refused, and don't begin the night" {
-  key: Text = each("b", "c")
-  expect refusal(1, "", key) == "There's no flock beside you."
-  expect play(1, key + "q").has_quit
+const none_in_earshot = "There's no flock within earshot. A bleat only carries one gallop."
+
+test "with no flock near the horse, b and c are refused, and don't begin the night" {
+  expect refusal(1, "", "b") == none_in_earshot
+  expect refusal(1, "", "c") == "There's no flock beside you."
+  expect play(1, each("bq", "cq")).has_quit
+}
+
+test "a flock within earshot comes into the lane between, and is a follower like any other" {
+  game = play(1, "sb")
+  expect play(1, "s").lane([:east, :north]).contains("baa")
+  expect game.lane([:east]) == "←BAA" and game.lane([:east, :north]).trim() == "│"
+  expect game.shows("Dawn in 148") and game.shows("A flock has come to your call")
+  expect refusal(1, "sb", "d").contains("They'll follow you till b lets them go.")
+
+  in_loch = play(1, "sbw")
+  expect in_loch.app.night.horse == in_loch.app.night.glen.loch and in_loch.shows("left behind")
+}
+
+test "a flock that's only within earshot can't be chased" {
+  expect refusal(1, "s", "c") == "There's no flock beside you."
+  expect play(1, "sc").shows("Dawn in 149") and not play(1, "sc").shows("which way")
+}
+
+test "a called flock makes the way to the loch look honest to Ewan" {
+  (before, after) = (play(151, "ss"), play(151, "ssb"))
+  expect before.distance(4) == "6" and before.forecast_north(4) == "+2 off!"
+  expect before.lane([:east]) == "─2──"
+  expect after.lane([:east]) == "←BAA" and after.shows("Dawn in 147")
+  expect after.forecast_north(4) == "+0" and after.app.night.villagers[4].suspicion == 0
+  expect play(151, "ssbww").shows("In went Ewan") and play(151, "ssbww").shows("Dawn in 145")
+
+  // The ticket says 7, but his route takes the flock's old lane, which is three furlongs, not one.
+  expect after.distance(4) == "9" and after.lane([:east, :north]).trim() == "3"
+}
+
+test "of flocks within earshot to the north and the south, the northern one comes" {
+  (before, after) = (play(77, "a"), play(77, "ab"))
+  expect before.lane([:north, :west]) == "baa→" and before.lane([:south, :east]) == "baa→"
+  expect after.lane([:north]) == "BAA↓" and after.lane([:south, :east]) == "baa→"
+  expect after.shows("Dawn in 148")
+}
+
+test "of flocks to the west and the south of Conall's junction, the western one comes" {
+  (before, after) = (play(4, "as"), play(4, "asb"))
+  expect before.lane([:west, :west]) == "baa→" and before.lane([:west, :south]) == "baa↓"
+  expect after.lane([:west]) == "BAA→" and after.lane([:west, :west]) == "─2──"
+  expect after.lane([:west, :south]) == "baa↓" and after.shows("Dawn in 147")
+}
+
+test "a flock that's dozing and facing away comes too, and stays when the others move" {
+  (before, after) = (play(1, "sdcwb"), play(1, "sdcwbg"))
+  expect play(1, "sdcw").lane([:north, :east]) == "zzz→"
+  expect before.lane([:north]) == "BAA↓" and before.shows("Dawn in 146")
+  expect after.lane([:north]) == "BAA↓"
+  expect after.app.night.glen.flocks.count(flock => before.app.night.glen.flocks.has(flock)) == 1
+}
+
+test "with a flock beside the horse, one that's within earshot isn't called" {
+  (before, after) = (play(13, "ss"), play(13, "ssb"))
+  expect before.lane([:east]) == "baa→" and before.lane([:south, :east]) == "baa→"
+  expect after.lane([:east]) == "←BAA" and after.lane([:south, :east]) == "baa→"
+  expect after.shows("You bleat, as any horse might. The flock starts to follow you.")
+  expect after.shows("Dawn in 147")
+}
+
+test "a bleat doesn't carry two gallops" {
+  expect refusal(1, "a", "b") == none_in_earshot and play(1, "ab").shows("Dawn in 149")
+}
+
+test "a bleat doesn't carry to a neighboring junction that no lane leads to" {
+  lanes = small_glen().lanes.filter(lane => lane.ends != (0, 1))
+  glen = Glen { ..small_glen(), lanes, flocks: [Flock { from: 10, to: 1 }] }
+  expect after_bleat(glen, 0) fails :out_of_earshot
+}
+
+test "a flock won't come through a gate or down to the loch, and the news says so" {
+  expect play(13, "s").lane([:south]) == "[ ] " and play(13, "s ").lane([:south]) == "[X] "
+  expect refusal(13, each("s", "s "), "b").contains("a gate, open or shut")
+  expect refusal(6, "", "b") == "Sheep won't go down to the loch."
+}
+
+test "a flock that's beyond a gate doesn't keep the next one from coming" {
+  (beyond_gate, next) = (Flock { from: 0, to: 1 }, Flock { from: 11, to: 12 })
+  glen = Glen { ..small_glen(), flocks: [beyond_gate, next] }
+  expect after_bleat(glen, 2) == [beyond_gate, Flock { from: 11, to: 2, mood: :following }]
 }
 
 test "a chased flock makes the way to the loch look honest to Eachann" {

@@ -55,10 +55,25 @@ pub fn refusal(glen: Glen, horse: Int, action: Action) -> Obstacle? {
     :gallop(direction) => obstacle_between(glen, horse, step(horse, direction))
     :kick_gate => if glen.lanes.any(lane => is_gate_beside(lane, horse)) { none } else { :no_gate }
     :graze => none
-    _ if flocks_beside(glen, horse).is_empty() => :no_flock
+    :bleat if flocks_beside(glen, horse).is_empty() => call_refusal(glen, horse)
     :bleat => none
+    :chase(_) if flocks_beside(glen, horse).is_empty() => :no_flock
     :chase(direction) => chase_refusal(glen, horse, step(horse, direction))
   }
+}
+
+// The junctions one lane from the horse at which a flock's lane ends, whether or not it can come.
+pub fn hearing_junctions(glen: Glen, horse: Int) -> List<Int> {
+  around(horse).filter(next => {
+    lane_between(glen, horse, next) is not none and not flocks_beside(glen, next).is_empty()
+  })
+}
+
+fn call_refusal(glen: Glen, horse: Int) -> Obstacle? {
+  hearing = hearing_junctions(glen, horse)
+  if hearing.is_empty() { return :out_of_earshot }
+  if hearing.any(next => is_free(glen, horse, next)) { return none }
+  if horse == glen.loch { :sheep_shun_water } else { :sheep_shun_gates }
 }
 
 fn chase_refusal(glen: Glen, horse: Int, next: Int) -> Obstacle? {
@@ -190,6 +205,10 @@ fn worked_flock(glen: Glen, horse: Int, action: Action) -> (Flock, Flock)? {
       (flock, Flock { from: horse, to: step(horse, way), mood: :following })
     }
     (:gallop(_) | :bleat, some(flock)) => (flock, Flock { ..flock, mood: :wandering })
+    (:bleat, none) if flocks_beside(glen, horse).is_empty() => {
+      from = hearing_junctions(glen, horse).filter(next => is_free(glen, horse, next))[0]
+      (flocks_beside(glen, from)[0], Flock { from, to: horse, mood: :following })
+    }
     (:bleat, none) => {
       flock = flocks_beside(glen, horse)[0]
       (flock, Flock { from: far_end(flock, horse), to: horse, mood: :following })

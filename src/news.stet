@@ -1,5 +1,6 @@
 // Puts what has just happened into words.
 import ./glen { Obstacle }
+import ./herding
 import ./night { Action, Night }
 import ./villager { Parting, Villager }
 
@@ -15,6 +16,7 @@ pub table of_obstacle(obstacle: Obstacle) -> Str {
   :follower         => "That lane is full of sheep. They'll follow you till b lets them go."
   :no_gate          => "There's no gate here to kick."
   :no_flock         => "There's no flock beside you."
+  :out_of_earshot   => "There's no flock within earshot. A bleat only carries one gallop."
   :sheep_shun_gates => "Sheep won't go into a lane with a gate, open or shut."
   :sheep_shun_water => "Sheep won't go down to the loch."
   :nowhere_to_run   => "That flock has nowhere to run."
@@ -32,13 +34,15 @@ pub table verdict(score: Size) -> Str {
 
 pub fn of_action(action: Action, before: Night, after: Night) -> Text {
   is_let_go = before.glen.follower() is not none and after.glen.follower() is none
+  had_flock_beside = herding.first_flock_beside(before.glen, before.horse) is not none
   match action {
     :gallop(_) if is_let_go => "{of_gallop(before, after)} {left_behind}".trim()
     :gallop(_) => of_gallop(before, after)
     :kick_gate => "The gate swings. It must have been the wind."
     :graze => "You eat some grass, as any horse would. It's revolting."
     :bleat if is_let_go => "You bleat a farewell. The flock is let go."
-    :bleat => "You bleat, as any horse might. The flock starts to follow you."
+    :bleat if had_flock_beside => "You bleat, as any horse might. The flock starts to follow you."
+    :bleat => "You bleat. A flock has come to your call, and starts to follow you."
     :chase(_) => "You show rather too many teeth, and the flock is chased down the lane."
   }
 }

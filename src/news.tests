@@ -1,5 +1,6 @@
 import random
 import extra/term_ui as ui
+import ./model
 import ./players { Player }
 import ./samples { kirk, rider }
 
@@ -50,7 +51,9 @@ test "the news tells what the horse did to a flock, and still fits" (seed: u32) 
     night.act(action) catch _ { continue }
     news = of_action(action, before, night)
     (had, has) = (has_follower(before), has_follower(night))
+    was_alone = model.flocks_beside(before.glen, before.horse).is_empty()
     expect news.contains("starts to follow") == (has and not had)
+    expect news.contains("come to your call") == (was_alone and action is :bleat)
     expect news.contains("let go") == (had and action is :bleat)
     expect news.contains("chased") == (action is :chase(_))
     expect news.contains("left behind") == (had and not has and action is :gallop(_))

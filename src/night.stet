@@ -142,7 +142,7 @@ pub fn Night.act(edit self, action: Action) {
       :gallop(direction) => @glen.is_barred(@horse, direction, obstacle)
       :kick_gate => obstacle == :no_gate and not @glen.has_gate_beside(@horse)
       :graze => false
-      :bleat => obstacle == :no_flock and not herding.has_flock_beside(@glen, @horse)
+      :bleat => not herding.has_flock_beside(@glen, @horse) and not herding.can_call(@glen, @horse)
       :chase(direction) => not herding.can_chase(@glen, @horse, direction)
     }
   }

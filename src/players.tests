@@ -7,12 +7,12 @@ import ./night { Action, Night }
 
 // An aimless player seldom has a rider for long. A keen one fetches villagers and makes for the
 // loch, but still takes some random actions, including ones that are refused. Both often work a
-// flock that they meet.
+// flock that's beside them or within earshot.
 pub type Player = aimless | keen
 
 pub fn Player.choose(self, night: Night, edit rng: Rng) -> Action {
-  meets_flock = not model.flocks_beside(night.glen, night.horse).is_empty()
-  if rng.chance(if meets_flock { 0.3 } else { 0.02 }) {
+  is_near_flock = not model.hearing_junctions(night.glen, night.horse).is_empty()
+  if rng.chance(if is_near_flock { 0.3 } else { 0.02 }) {
     return if rng.chance(0.4) { :bleat } else { :chase(Direction.all[rng.below(4)]) }
   }
 
@@ -60,16 +60,18 @@ test "a keen player scores, so the tests that use one reach splashes" {
   expect night.score > 0
 }
 
-test "a keen player meets every obstacle, and takes flocks from each mood to each other" {
-  var obstacles = Set<Obstacle>(), changes = Set<(Mood, Mood)>()
+test "a keen player meets every obstacle, calls flocks, and sees every change of mood" {
+  var obstacles = Set<Obstacle>(), changes = Set<(Mood, Mood)>(), calls = 0
   for number in 1..=30 {
     var night = Night.new(number), rng = random.new(number)
     while not night.is_over() {
       before = copy night.glen.flocks
+      was_alone = model.flocks_beside(night.glen, night.horse).is_empty()
       night.act(Player.keen.choose(night, edit rng)) catch obstacle { obstacles.add(obstacle) }
+      if was_alone and night.glen.follower() is not none { calls += 1 }
       for index, flock in night.glen.flocks { changes.add((before[index].mood, flock.mood)) }
     }
   }
 
-  expect obstacles == Set.of(Obstacle.all) and changes.size == 9
+  expect obstacles == Set.of(Obstacle.all) and changes.size == 9 and calls >= 30
 }
