@@ -60,6 +60,7 @@ fn keys() {
   entry("Space", palette.strong, "kick the gate beside you")
   entry("g", palette.strong, "graze for a minute")
   entry("b", palette.strong, "bleat: lead a flock, or let it go")
+  entry("", palette.strong, "(flocks hear it one gallop away)")
   entry("c ←↑↓→", palette.strong, "chase a flock beside you that way")
   entry("Tab", palette.strong, "show each villager's route")
   entry("?", palette.strong, "show this page")

@@ -108,6 +108,7 @@ test "the help explains the keys and symbols for working the sheep, and what the
   expect screen_after("?").contains(
     each(
       "b      bleat: lead a flock, or let it go",
+      "       (flocks hear it one gallop away)",
       "c ←↑↓→ chase a flock beside you that way",
       "BAA→   a flock, following you",
       "zzz→   a chased flock, dozing",
