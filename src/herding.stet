@@ -1,6 +1,6 @@
 // How the horse works the sheep. Each rule returns the flocks as it leaves them, before any time
 // passes.
-import ./glen { Flock, Glen, Obstacle }
+import ./glen { Flock, Glen, Lane, Obstacle }
 import ./grid { Direction, Junction }
 import ./routes { Leg }
 
@@ -18,6 +18,26 @@ pub fn after_bleat(glen: Glen, horse: Junction) -> List<Flock> {
         now.mood is :following and now.to == horse and now.fills(was.from, was.to)
       }
   }
+
+  claim if succeeds and glen.follower() is none and not has_flock_beside(glen, horse) {
+    any index, now in result {
+      is_only_change(glen.flocks, result, index)
+        and now.mood is :following
+        and now.to == horse
+        and is_first_way_to_come(glen, horse, now.from)
+        and first_flock_beside(glen, now.from) == index
+    }
+  }
+
+  // Whichever flock answers, no other stirs, and it ends up one lane away at most.
+  claim if succeeds {
+    any index, was in glen.flocks {
+      is_only_change(glen.flocks, result, index)
+        and (result[index].from == was.from or result[index].from == was.to)
+    }
+  }
+
+  claim if fails Obstacle(obstacle) { is_call_barred(glen, horse, obstacle) }
 
   var flocks = glen.flocks
   if glen.follower() is some(index) {
@@ -54,6 +74,31 @@ spec fn can_come_through(glen: Glen, horse: Junction, next: Junction) -> Bool {
 
 pub spec fn can_call(glen: Glen, horse: Junction) -> Bool {
   any next: Junction { can_come_through(glen, horse, next) }
+}
+
+spec fn is_first_way_to_come(glen: Glen, horse: Junction, next: Junction) -> Bool {
+  can_come_through(glen, horse, next) and every other: Junction {
+    if can_come_through(glen, horse, other) { rank(horse, next) <= rank(horse, other) }
+  }
+}
+
+// Whether `obstacle` is a true reason for no flock to come.
+pub spec fn is_call_barred(glen: Glen, horse: Junction, obstacle: Obstacle) -> Bool {
+  match obstacle {
+    :out_of_earshot => every lane in glen.lanes { not leads_to_flock(glen, horse, lane) }
+    :sheep_shun_gates => any lane in glen.lanes {
+      leads_to_flock(glen, horse, lane) and lane.gate is not none
+    }
+    :sheep_shun_water => any lane in glen.lanes {
+      leads_to_flock(glen, horse, lane) and lane.touches(glen.loch)
+    }
+    else => false
+  }
+}
+
+spec fn leads_to_flock(glen: Glen, horse: Junction, lane: Lane) -> Bool {
+  next = if lane.ends.0 == horse { lane.ends.1 } else { lane.ends.0 }
+  lane.joins(horse, next) and grid.steps_between(horse, next) == 1 and has_flock_beside(glen, next)
 }
 
 // The follower enters the lane that the horse is taking. If that isn't free, it's let go.

@@ -142,7 +142,9 @@ pub fn Night.act(edit self, action: Action) {
       :gallop(direction) => @glen.is_barred(@horse, direction, obstacle)
       :kick_gate => obstacle == :no_gate and not @glen.has_gate_beside(@horse)
       :graze => false
-      :bleat => not herding.has_flock_beside(@glen, @horse) and not herding.can_call(@glen, @horse)
+      :bleat => not herding.has_flock_beside(@glen, @horse)
+        and not herding.can_call(@glen, @horse)
+        and herding.is_call_barred(@glen, @horse, obstacle)
       :chase(direction) => not herding.can_chase(@glen, @horse, direction)
     }
   }
