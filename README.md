@@ -15,7 +15,7 @@ It needs a UTF-8 terminal of at least 80 by 24.
 | arrows, `wasd` or `hjkl` | Gallop to the next junction, which takes a minute for each furlong |
 | Space | Kick the gate beside you open or shut, which takes a minute |
 | `g` | Graze for a minute |
-| `b` | Bleat, to make a flock beside you follow, or to let your follower go. It takes a minute |
+| `b` | Bleat, to make a flock follow from up to one gallop away, or to let your follower go. It takes a minute |
 | `c`, then a gallop key | Chase a flock that way, which takes a minute. Any other key, even `q`, only withdraws the question |
 | Tab | Show each villager's shortest open route in turn. A line below the map names them and their destination, and says if no route is open or their ride has ended |
 | `?` | Explain the map's symbols |
@@ -46,7 +46,9 @@ The arrow shows which way it faces. Each closes its lane to you, to riders' rout
 
 **Lead a flock to close the lane behind you,** so that no rider expects you to turn back. At `b`, the first flock beside you turns and follows, entering each lane that you take. It's left behind at a gate or the loch, and another `b` lets it go. On night 196, `a b w d d s a` ducks Davina without raising a doubt.
 
-**Chase a flock to close a rider's best route, or to clear your own.** Press `c` and a direction. If that lane is free, your follower goes into it, or else the first flock beside you does. If it holds a flock, that one runs out of the far end into a free lane: straight on if it can, or else the first. A chased flock dozes, and can be led or chased again. On night 160, `s d c s a w` ducks Eachann.
+**A bleat carries one gallop.** A flock is *within earshot* if its lane ends at a junction that's one gallop from you, however long the lanes are, and even if it's dozing or facing away. With no flock beside you, `b` calls one into the lane between you, where it faces you and follows. That lane has to be free, so none comes through a gate or down to the loch. If several can come, it's the first way from you, and then the first flock as seen from that junction. On night 151, `s s b w w` ducks Ewan.
+
+**Chase a flock to close a rider's best route, or to clear your own.** With a flock beside you, press `c` and a direction. If that lane is free, your follower goes into it, or else the first flock beside you does. If it holds a flock, that one runs out of the far end into a free lane: straight on if it can, or else the first. A chased flock dozes, and can be led or chased again. On night 160, `s d c s a w` ducks Eachann.
 
 ## What's proved
 
@@ -64,13 +66,14 @@ These hold on every night, whatever the player does, unless the game crashes.
 
 **The horse**
 - A gallop goes along one lane in the direction asked, at a minute a furlong, and never sets off into a shut gate or a flock. A flock that enters the lane later doesn't stop it. Kicking, grazing, bleating and chasing take a minute, and leave the horse where it is.
-- A gallop is only refused if there's no lane, a shut gate or a flock that way, and a kick if there's no gate beside the horse. A bleat is only refused if there's no flock beside the horse. A chase is refused then too, and otherwise only if the lane that way is neither free nor holds a flock with somewhere to run. Grazing never is. An action that's refused changes nothing in the night.
+- A gallop is only refused if there's no lane, a shut gate or a flock that way, and a kick if there's no gate beside the horse. A bleat is only refused if there's no flock beside the horse and none within earshot can come, and the reason for it is a true one. A chase is refused if there's no flock beside the horse, and otherwise only if the lane that way is neither free nor holds a flock with somewhere to run. Grazing never is. An action that's refused changes nothing in the night.
 - No action hangs, and the night is over once 150 minutes have passed.
 
 **The sheep**
 - At most one flock follows the horse, and it's always beside the horse, facing it.
 - No two flocks share a lane, and none is in a gated lane or a way into the loch.
 - A bleat, a chase or a gallop with a follower changes just one flock: the one that "Working the sheep" names, in the way that it says. That comes after a turn is judged, and before any time passes.
+- A bleat calls one flock at most, and brings it just one lane. With a flock beside the horse, it moves none out of its lane.
 - At every fifth minute, even in the middle of a gallop, each wandering flock goes on by one lane or turns around. A dozing flock only wakes, and a follower stays as it is. Nothing else changes a flock.
 
 **The glen**
