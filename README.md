@@ -62,25 +62,31 @@ These hold on every night, whatever the player does, unless the game crashes.
 - The score rises by the number of riders aboard at a splash, and in no other way.
 - A villager who is waiting stays put until the horse comes, and then mounts. Nobody waits at the loch, at a place, or where the horse or another villager is.
 - Five villagers are out at once. One whose ride has ended is replaced after the next action, by a newcomer with no suspicion and a limit from 1 to 9.
-- A newcomer's limit is at most 2 under what the game reckons that ducking them needs, whenever any junction that it finds free has a destination that allows that. The reckoning, and which junctions are free, are only tested.
 
 **The horse**
 - A gallop goes along one lane in the direction asked, at a minute a furlong, and never sets off into a shut gate or a flock. A flock that enters the lane later doesn't stop it. Kicking, grazing, bleating and chasing take a minute, and leave the horse where it is.
-- A gallop is only refused if there's no lane, a shut gate or a flock that way, and a kick if there's no gate beside the horse. A bleat is only refused if there's no flock beside the horse and none within earshot can come, and the reason for it is a true one. A chase is refused if there's no flock beside the horse, and otherwise only if the lane that way is neither free nor holds a flock with somewhere to run. Grazing never is. An action that's refused changes nothing in the night.
+- An action that's refused changes nothing in the night. Grazing is never refused, and the others only for these reasons:
+  - A gallop, if there's no lane that way, or it has a shut gate or a flock.
+  - A kick, if there's no gate beside the horse.
+  - A bleat, if no flock is beside the horse and none within earshot can come. The reason that it's given is a true one.
+  - A chase, if no flock is beside the horse, or the lane that way neither is free nor holds a flock with somewhere to run.
 - No action hangs, and the night is over once 150 minutes have passed.
 
 **The sheep**
 - At most one flock follows the horse, and it's always beside the horse, facing it.
 - No two flocks share a lane, and none is in a gated lane or a way into the loch.
-- A bleat, a chase or a gallop with a follower changes just one flock: the one that "Working the sheep" names, in the way that it says. That comes after a turn is judged, and before any time passes.
-- A bleat calls one flock at most, and brings it just one lane. With a flock beside the horse, it moves none out of its lane.
+- Bleating, chasing and leading a follower each change just one flock, as "Working the sheep" says. That comes after a turn is judged, and before any time passes.
+- A bleat calls one flock at most, and brings it just one lane. With a flock beside the horse, the bleat itself moves none, though one that's let go may wander in that same minute.
 - At every fifth minute, even in the middle of a gallop, each wandering flock goes on by one lane or turns around. A dozing flock only wakes, and a follower stays as it is. Nothing else changes a flock.
 
 **The glen**
 - A kick swings the one gate beside the horse. Nothing else changes a gate, and nothing changes a lane, a place or the loch.
 - However the gates stand, only a flock can cut one dry junction off from another.
 - Each lane joins two neighboring junctions, and is the only one that does. A gated lane is one furlong long, and no junction has two gates.
-- By the game's own reckoning, at least half of the junctions where a villager can wait have a destination that needs 11 at most at dusk. That's checked each time a night is made, and the game would crash if 100 glens in a row fell short. About one in 160 does.
+
+**A fair chance of a ducking** is only partly proved. It rests on the game's own reckoning of the suspicion that a ducking needs, and of the junctions where a villager can wait. Both are only tested.
+- The limit that's picked for a newcomer is at most 2 under what ducking them needs, as long as some free junction has a destination that needs 11 at most. That they come out with that limit, reckoned by the gates as they then stand, is only tested.
+- Each glen passes a check before its night begins, and the game would crash if 100 in a row failed. About one in 160 does. The check is that at least half of the junctions where a villager can wait have a destination that needs 11 at most. That it counts them rightly, and asks for half, is only tested.
 
 ## What's only tested
 
