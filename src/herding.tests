@@ -25,6 +25,9 @@ fn Game.lane(self, path: [Direction]) -> Text {
   @cells(row, column, 4)
 }
 
+// What the map shows in the lane south of a junction. Rows and columns count from 1.
+fn Game.lane_south(self, row: Int, column: Int) -> Text { @cells(row * 3 - 1, column * 9 - 7, 4) }
+
 fn Game.distance(self, slot: Size) -> Text { @cells(16 + slot, 20, 6).trim() }
 
 fn Game.forecast_west(self, slot: Size) -> Text { @cells(16 + slot, 43, 9).trim() }
@@ -131,6 +134,21 @@ test "a called flock makes the way to the loch look honest to Ewan" {
 
   // The ticket says 7, but his route takes the flock's old lane, which is three furlongs, not one.
   expect after.distance(4) == "9" and after.lane([:east, :north]).trim() == "3"
+}
+
+test "a flock shows its lane's length, whether it wanders, follows or dozes" {
+  (before, called, chased) = (play(151, "ss"), play(151, "ssb"), play(151, "ssbca"))
+  expect before.lane_south(1, 5) == "ba3↓" and before.lane_south(3, 5) == "ba3↓"
+  expect before.lane_south(2, 8) == "ba2↓"
+  expect called.lane([:east]) == "←BA2" and called.lane_south(3, 5).trim() == "3"
+  expect called.distance(4) == "9"
+  expect chased.lane([:west]) == "←zz2" and chased.shows("Dawn in 146")
+}
+
+test "a flock in a lane of 1 shows no number" {
+  dusk = play(1, "")
+  expect dusk.lane_south(2, 2) == "ba2↓"
+  expect dusk.lane_south(2, 8) == "baa↓" and dusk.lane_south(4, 3) == "baa↓"
 }
 
 test "of flocks within earshot to the north and the south, the northern one comes" {
