@@ -143,6 +143,26 @@ test "the map shows every lane, gate, flock and villager, all night long" (seed:
   }
 }
 
+// A lane's length as a player reads it: the number in the lane's cells, or 1 if there's none.
+fn length_shown(lines: [Text], lane: Lane) -> Int {
+  (a, b) = (min(lane.ends.0, lane.ends.1), max(lane.ends.0, lane.ends.1))
+  (x, y) = (a % 9 * 9, a / 9 * 3)
+  (row, column) = if b == a + 1 { (y, x + 5) } else { (y + 1, x + 1) }
+  cells = lines[row].pad_end(78).char_list()[column..column + 4].map(cell => "{cell}")
+  numbers = cells.filter_map(cell => cell.to_int())
+  expect numbers.size <= 1
+  numbers.first() else 1
+}
+
+test "every lane's length can be read, whatever else is on the map, all night long" (seed: u32) {
+  var night = Night.new(seed), rng = random.stream(seed, 1)
+  while not night.is_over() {
+    lines = picture(night, Size.of(rng.between(-1, 4))).lines().map(line => copy line)
+    for lane in night.glen.lanes { expect length_shown(lines, lane) == lane.length }
+    night.act(Player.keen.choose(night, edit rng)) catch _ {}
+  }
+}
+
 test "a horse with all five aboard doesn't hide the gate beside it" {
   var night = Night.new(8)
   for key in "dsadwdwwdwsdaaawaasasaaw".bytes {
