@@ -1,8 +1,7 @@
 # Notes
 
 ## Open questions
-- Is the 7 in case 2 of the ticket on calling a miscount? On night 151, after `s s b`, Ewan's shortest open route is 9: north 1, east 1, south 3 and east 4. The 3 is the flock's old lane, whose length it hid, and counting that as 1 gives 7. Rule 7 stands, so the table shows 9.
-- Should a flock within earshot come through an open gate, or down to a horse in the loch? The ticket on calling makes no exception for those lanes, but rule 12 keeps flocks out of them. Rule 12 stands, so such a flock can't come.
+None.
 
 ## Rules that must always hold
 1. A rider's suspicion rises by just the distance that my turn adds to their shortest open route, and by nothing else. It never falls.
@@ -17,9 +16,10 @@
 10. The villager whom Tab names is the one whose route the map shows.
 11. At most one flock follows me, and it's always beside me, facing me.
 12. No two flocks ever share a lane, and none is ever in a gated lane or a way into the loch.
-13. A night on which no bleat or chase takes effect plays just as it did before the horse could work the sheep.
+13. A night on which no bleat or chase takes effect plays just as it did before the horse could work the sheep, apart from the length that a flock shows.
 14. A bleat calls one flock at most, and brings it just one lane.
 15. With a flock beside me, a bleat calls no other, and moves none out of its lane.
+16. The map shows every lane's length, whether or not a flock is in it. No number means 1.
 
 ## Other rules
 - Five villagers are out at once, and the horse can carry them all, which the map shows as `♞A-E`. One who is waiting mounts as soon as the horse reaches their junction, and never tires of waiting.
@@ -36,7 +36,7 @@
 - A flock is *beside* the horse if its lane ends at the horse's junction. A lane is *free* if it has no gate and no flock, and isn't a way into the loch. *First* means in the order west, north, south, east.
 - A flock is *within earshot* if its lane ends at a junction that's one gallop from the horse. The lanes' lengths, the way it faces and whether it's dozing don't matter.
 - There are three flocks, and the sheep move every five minutes. A flock that wanders goes on into a free lane, or turns around if there's none. A follower stays as it is, and a dozing flock only wakes.
-- Every flock closes its lane, whether it wanders, follows or dozes. On the map, it hides the lane's length.
+- Every flock closes its lane, whether it wanders, follows or dozes.
 - A turn is judged before the flocks move, and a flock never stops a gallop that has begun.
 - A flock may pen the horse in, which must then chase it off or wait for it to leave. A follower won't leave until it's let go, and the news says so when one bars a gallop.
 - A bleat lets the follower go. If there's none, the first flock beside the horse turns to face it and follows, even one that was dozing.

@@ -68,20 +68,20 @@ test "a follower is left behind at the loch" {
 }
 
 test "a follower is left behind at a gate" {
-  expect play(1, "sdbd").lane([:west]) == "BAA→" and play(1, "sdbd").shows("Dawn in 145")
-  expect play(1, "sdbd ").lane([:west]) == "BAA→"
-  expect play(1, "sdbd d").lane([:west, :west]) == "baa→" and play(1, "sdbd d").shows("left behind")
+  expect play(1, "sdbd").lane([:west]) == "BA2→" and play(1, "sdbd").shows("Dawn in 145")
+  expect play(1, "sdbd ").lane([:west]) == "BA2→"
+  expect play(1, "sdbd d").lane([:west, :west]) == "ba2→" and play(1, "sdbd d").shows("left behind")
 }
 
 test "a second bleat only lets the follower go, and it wanders when the sheep next move" {
   game = play(1, "sdbb")
   expect game.lane([:north]) == "baa↓" and game.shows("Dawn in 146") and game.shows("let go")
-  expect not play(1, "sdbbg").lane([:north]).contains("baa")
+  expect not play(1, "sdbbg").lane([:north]).contains("ba")
 }
 
 test "a flock that's let go or left behind may wander during that same action" {
-  expect not play(1, "sdbgb").lane([:north]).lower_ascii().contains("baa")
-  expect not play(1, "sdbaw").lane([:south, :east]).lower_ascii().contains("←baa")
+  expect not play(1, "sdbgb").lane([:north]).lower_ascii().contains("ba")
+  expect not play(1, "sdbaw").lane([:south, :east]).lower_ascii().contains("←ba")
   expect play(1, "sdbaw").shows("left behind")
 }
 
@@ -96,8 +96,8 @@ test "a follower makes the way to the loch look honest to Davina" {
 
 test "of flocks to the west and the south, the western one follows" {
   (before, after) = (play(4, "asa"), play(4, "asab"))
-  expect before.lane([:west]).contains("baa") and before.lane([:south]).contains("baa")
-  expect after.lane([:west]) == "BAA→" and after.lane([:south]) == before.lane([:south])
+  expect before.lane([:west]).contains("ba2") and before.lane([:south]).contains("ba3")
+  expect after.lane([:west]) == "BA2→" and after.lane([:south]) == before.lane([:south])
 }
 
 const none_in_earshot = "There's no flock within earshot. A bleat only carries one gallop."
@@ -128,11 +128,11 @@ test "a called flock makes the way to the loch look honest to Ewan" {
   (before, after) = (play(151, "ss"), play(151, "ssb"))
   expect before.distance(4) == "6" and before.forecast_north(4) == "+2 off!"
   expect before.lane([:east]) == "─2──"
-  expect after.lane([:east]) == "←BAA" and after.shows("Dawn in 147")
+  expect after.lane([:east]) == "←BA2" and after.shows("Dawn in 147")
   expect after.forecast_north(4) == "+0" and after.app.night.villagers[4].suspicion == 0
   expect play(151, "ssbww").shows("In went Ewan") and play(151, "ssbww").shows("Dawn in 145")
 
-  // The ticket says 7, but his route takes the flock's old lane, which is three furlongs, not one.
+  // His route now takes the flock's old lane, which is three furlongs.
   expect after.distance(4) == "9" and after.lane([:east, :north]).trim() == "3"
 }
 
@@ -153,16 +153,16 @@ test "a flock in a lane of 1 shows no number" {
 
 test "of flocks within earshot to the north and the south, the northern one comes" {
   (before, after) = (play(77, "a"), play(77, "ab"))
-  expect before.lane([:north, :west]) == "baa→" and before.lane([:south, :east]) == "baa→"
-  expect after.lane([:north]) == "BAA↓" and after.lane([:south, :east]) == "baa→"
+  expect before.lane([:north, :west]) == "ba3→" and before.lane([:south, :east]) == "ba2→"
+  expect after.lane([:north]) == "BAA↓" and after.lane([:south, :east]) == "ba2→"
   expect after.shows("Dawn in 148")
 }
 
 test "of flocks to the west and the south of Conall's junction, the western one comes" {
   (before, after) = (play(4, "as"), play(4, "asb"))
-  expect before.lane([:west, :west]) == "baa→" and before.lane([:west, :south]) == "baa↓"
+  expect before.lane([:west, :west]) == "ba2→" and before.lane([:west, :south]) == "ba3↓"
   expect after.lane([:west]) == "BAA→" and after.lane([:west, :west]) == "─2──"
-  expect after.lane([:west, :south]) == "baa↓" and after.shows("Dawn in 147")
+  expect after.lane([:west, :south]) == "ba3↓" and after.shows("Dawn in 147")
 }
 
 test "a flock that's dozing and facing away comes too, and stays when the others move" {
@@ -175,8 +175,8 @@ test "a flock that's dozing and facing away comes too, and stays when the others
 
 test "with a flock beside the horse, one that's within earshot isn't called" {
   (before, after) = (play(13, "ss"), play(13, "ssb"))
-  expect before.lane([:east]) == "baa→" and before.lane([:south, :east]) == "baa→"
-  expect after.lane([:east]) == "←BAA" and after.lane([:south, :east]) == "baa→"
+  expect before.lane([:east]) == "baa→" and before.lane([:south, :east]) == "ba2→"
+  expect after.lane([:east]) == "←BAA" and after.lane([:south, :east]) == "ba2→"
   expect after.shows("You bleat, as any horse might. The flock starts to follow you.")
   expect after.shows("Dawn in 147")
 }
@@ -212,14 +212,14 @@ test "a chased flock makes the way to the loch look honest to Eachann" {
 }
 
 test "a chased flock dozes, only wakes when the sheep next move, and then wanders" {
-  expect play(1, "sdcd").lane([:east]) == "zzz→" and play(1, "sdcd").shows("Dawn in 147")
+  expect play(1, "sdcd").lane([:east]) == "zz2→" and play(1, "sdcd").shows("Dawn in 147")
   expect refusal(1, "sdcd", "d") == "That lane is full of sheep. Go round, or graze till they pass."
-  expect play(1, "sdcdgg").lane([:east]) == "baa→"
+  expect play(1, "sdcdgg").lane([:east]) == "ba2→"
   expect play(1, "sdcdggggggg").lane([:east, :north]) == "baa↑"
 }
 
 test "a dozing flock can be led, or chased again" {
-  expect play(1, "sdcdb").lane([:east]) == "←BAA"
+  expect play(1, "sdcdb").lane([:east]) == "←BA2"
   expect play(1, "sdcdcw").lane([:north]) == "zzz↑"
 }
 
@@ -230,18 +230,18 @@ test "a driven flock turns if it can't run straight on, and leaves its lane open
 
 test "a driven follower runs straight on, and wakes if the sheep move in that minute" {
   game = play(1, "sdbacd")
-  expect game.lane([:east, :east]) == "baa→" and game.shows("Dawn in 145")
+  expect game.lane([:east, :east]) == "ba2→" and game.shows("Dawn in 145")
 }
 
 test "chasing another flock leaves the follower as it is" {
   game = play(4, "asabcs")
-  expect game.lane([:west]) == "BAA→" and game.lane([:south, :south]) == "baa↓"
+  expect game.lane([:west]) == "BA2→" and game.lane([:south, :south]) == "baa↓"
   expect game.shows("Dawn in 145")
 }
 
 test "with no follower, the first flock beside the horse is chased into a free lane" {
   game = play(4, "asacw")
-  expect game.lane([:north]) == "zzz↑" and not game.lane([:west]).contains("baa")
+  expect game.lane([:north]) == "zz2↑" and not game.lane([:west]).contains("ba")
   expect game.lane([:south]) == play(4, "asa").lane([:south]) and game.distance(2) == "8"
 }
 

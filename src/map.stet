@@ -6,7 +6,7 @@ import ./glen { Flock, Glen, Lane }
 import ./grid { Junction }
 import ./night { Night }
 import ./palette
-import ./routes
+import ./routes { Length }
 
 // The cells from one junction to the next.
 const column_step = 9
@@ -28,11 +28,7 @@ pub fn draw(edit frame: Frame, night: Night, traced: Size? = none) {
   draw_loch(edit frame, night.glen.loch, loch_picture)
   for lane in night.glen.lanes { draw_lane(edit frame, night.glen, lane) }
   if traced is some(slot) { draw_route(edit frame, night, slot) }
-  for lane in night.glen.lanes { mark_lane(edit frame, lane) }
-  for flock in night.glen.flocks {
-    put_on_lane(edit frame, (flock.from, flock.to), flock_picture(flock), palette.strong)
-  }
-
+  for lane in night.glen.lanes { mark_lane(edit frame, night.glen, lane) }
   for at in grid.junctions() {
     (text, style) = junction_picture(night, at)
     put_on_junction(edit frame, at, text, style)
@@ -115,7 +111,12 @@ fn draw_line(edit frame: Frame, ends: (Junction, Junction), across: Str, down: S
 }
 
 // A gated lane is always one furlong, so a gate never hides a length.
-fn mark_lane(edit frame: Frame, lane: Lane) {
+fn mark_lane(edit frame: Frame, glen: Glen, lane: Lane) {
+  if glen.flocks.first_where(flock => lane.joins(flock.from, flock.to)) is some(flock) {
+    put_on_lane(edit frame, lane.ends, flock_picture(flock, lane.length), palette.strong)
+    return
+  }
+
   match lane.gate {
     some(:open) => put_on_lane(edit frame, lane.ends, "[ ]", palette.caution)
     some(:shut) => put_on_lane(edit frame, lane.ends, "[X]", palette.danger)
@@ -124,13 +125,15 @@ fn mark_lane(edit frame: Frame, lane: Lane) {
   }
 }
 
-fn flock_picture(flock: Flock) -> Text {
-  sound = match flock.mood {
+// A length of 2 or 3 takes the place of the flock's last letter.
+fn flock_picture(flock: Flock, length: Length) -> Text {
+  word = match flock.mood {
     :wandering => "baa"
     :following => "BAA"
     :dozing => "zzz"
   }
 
+  sound: Text = if length > 1 { "{word[..2]}{length}" } else { word }
   match (runs_across((flock.from, flock.to)), flock.from < flock.to) {
     (true, true) => "{sound}→"
     (true, false) => "←{sound}"

@@ -13,7 +13,7 @@ test "the map shows lanes with their lengths, gates, places and villagers" {
   lines = text.lines().map(line => line.trim_end())
   expect lines[0] == "  •        •────────•────────•──[ ]───•───2────•───2────•───3────•──────Croft"
   expect lines[3] == "  •────────•───2───Mill     (E)───────•───3────•═══════ ♞ ═══════•────────•"
-  expect lines[6] == "Manse      •────────•────────•──baa→─(C)───────•        •────────•────────•"
+  expect lines[6] == "Manse      •────────•────────•──ba2→─(C)───────•        •────────•────────•"
   expect lines[9] == "  •────────•────────•──────Forge─3────•──[X]───•       (D)─[ ]──(A)──2────•"
 }
 
@@ -22,7 +22,7 @@ test "nothing that matters is hidden" (seed: u32) {
   text = picture(night)
   for place in night.glen.places { expect text.contains(place.name) }
   for mark in ["(A)", "(B)", "(C)", "(D)", "(E)", "♞"] { expect text.contains(mark) }
-  expect text.count("baa") == 3
+  expect text.count("baa") + text.count("ba2") + text.count("ba3") == 3
   expect text.count("[X]") == night.glen.lanes.count(lane => lane.gate == :shut)
   expect text.count("[ ]") == night.glen.lanes.count(lane => lane.gate == :open)
 }
@@ -106,10 +106,14 @@ fn plain_lane_south(glen: Glen, at: Int) -> Text {
 
 fn plain_flock(glen: Glen, from: Int, to: Int) -> Text? {
   flock = try glen.flocks.first_where(flock => flock.from == from and flock.to == to)
-  match flock.mood {
-    :wandering => "baa"
-    :following => "BAA"
-    :dozing => "zzz"
+  lane = model.lane_between(glen, from, to) else panic("a flock is in a lane")
+  match (flock.mood, lane.length) {
+    (:wandering, 1) => "baa"
+    (:following, 1) => "BAA"
+    (:dozing, 1) => "zzz"
+    (:wandering, length) => "ba{length}"
+    (:following, length) => "BA{length}"
+    (:dozing, length) => "zz{length}"
   }
 }
 
