@@ -42,7 +42,9 @@ Ten is a good night's work, and twenty is a legend's.
 | `BAA→` | Follows you, and never wanders |
 | `zzz→` | Dozes after a chase. When the sheep next move, it only wakes |
 
-The arrow shows which way it faces. Each closes its lane to you, to riders' routes and to other flocks. A flock is *beside* you if its lane ends at your junction. A lane is *free* if it has no gate and no flock, and isn't a way into the loch. *First* means in the order west, north, south, east.
+The arrow shows which way it faces. In a lane of 2 or 3 furlongs, the length takes the place of its last letter, as in `ba3↓`, `←BA2` and `zz2→`, so a flock with no number is in a lane of 1.
+
+Each flock closes its lane to you, to riders' routes and to other flocks. A flock is *beside* you if its lane ends at your junction. A lane is *free* if it has no gate and no flock, and isn't a way into the loch. *First* means in the order west, north, south, east.
 
 **Lead a flock to close the lane behind you,** so that no rider expects you to turn back. At `b`, the first flock beside you turns and follows, entering each lane that you take. It's left behind at a gate or the loch, and another `b` lets it go. On night 196, `a b w d d s a` ducks Davina without raising a doubt.
 
@@ -93,6 +95,7 @@ These hold on every night, whatever the player does, unless the game crashes.
 The proofs stop at the rules. They say nothing of the keys or the screen.
 
 - That each key does its action, and that the map, the table, its forecasts, the route and the name that Tab shows, and the news are true. These are checked at each step of whole nights, and the map and the table cell by cell.
+- That every lane's length can be read off the map, even with a flock in it.
 - That a forecast's color matches its danger, that each villager has a color of their own, which their route shares, and that the horse is in reverse video. Other colors aren't checked.
 - That `q` asks first while a night is under way, and that staying changes nothing.
 - That `c` asks which way, that only a gallop key answers, and that a refused chase is given the right reason.

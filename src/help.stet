@@ -22,9 +22,9 @@ pub fn show() {
   ui.column(width: :fixed(80), gap: 1, padding: (2, 0), () => {
     ui.row(gap: 2, () => {
       ui.column(width: :fixed(20), () => portrait())
-      ui.column(width: :fill, gap: 1, () => {
+      ui.column(width: :fill, () => {
         ui.label("A Perfectly Ordinary Horse", style: palette.splash)
-        for paragraph in story { ui.text(paragraph) }
+        ui.text(story.join("\n\n"))
       })
     })
 
@@ -52,6 +52,7 @@ fn symbols() {
   entry("baa→", palette.strong, "a flock, filling a lane")
   entry("BAA→", palette.strong, "a flock, following you")
   entry("zzz→", palette.strong, "a chased flock, dozing")
+  entry("ba3→", palette.strong, "a flock, in a lane 3 long")
   entry("═══", palette.water, "a way into the loch")
 }
 

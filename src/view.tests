@@ -117,6 +117,10 @@ test "the help explains the keys and symbols for working the sheep, and what the
   )
 }
 
+test "the help explains the number in a flock" {
+  expect screen_after("?").contains("ba3→   a flock, in a lane 3 long")
+}
+
 test "the game waits while the terminal is too small to show it" {
   var app = App.new(1), session = ui.Session.new(each((79, 24), (80, 23)))
   session.send_keys("ad")
