@@ -12,10 +12,17 @@ fn render(edit session: ui.Session, edit app: App) -> Text {
 }
 
 // Returns the text on the screen after these keys are typed.
-fn screen_after(keys: Str) -> Text {
-  var app = App.new(1), session = ui.Session.new((80, 24))
+fn screen_after(keys: Str, number: u32 = 1) -> Text {
+  var app = App.new(number), session = ui.Session.new((80, 24))
   session.send_keys(keys)
   render(edit session, edit app)
+}
+
+fn night_after(keys: Str, number: u32) -> Night {
+  var app = App.new(number), session = ui.Session.new((80, 24))
+  session.send_keys(keys)
+  _ = render(edit session, edit app)
+  app.night
 }
 
 test "a rider names a destination, and a splash scores" {
@@ -40,6 +47,52 @@ test "the news says why a key did nothing" {
   expect screen_after(" ").contains("There's no gate here to kick.")
   expect screen_after("sddd").contains("That gate is shut.")
   expect screen_after("sdd ").contains("The gate swings.")
+}
+
+const gate_swings = "The gate swings. It must have been the wind."
+const gate_warning = "The gate swings. Few folk can be ducked while the gates stand so."
+
+test "a kick that leaves the gates falling short brings a warning, and any other doesn't" {
+  glen = night_after("aa ", 16).glen
+  expect model.waiting_spots(glen).count(at => model.has_fair_destination(glen, at)) == 5
+  expect screen_after("aa ", 16).contains(gate_warning)
+  expect screen_after("aa  ", 16).contains(gate_swings)
+  expect screen_after("sdd ").contains(gate_swings)
+}
+
+test "while night 16's gate is shut, Calum comes out just as he would if it were open" {
+  (night, screen) = (night_after("aa ddg", 16), screen_after("aa ddg", 16))
+  calum = night.villagers[2]
+  expect calum.name == "Calum" and calum.status == :waiting(18) and screen.contains("Dawn in 140")
+  expect calum.destination.name == "Manse" and calum.limit == 9
+  expect calum == night_after("aagddg", 16).villagers[2]
+
+  // The map and the table still go by the gates as they stand.
+  expect screen.contains("•──[X]───•───3────•═══") and screen.contains("Ewan       Manse 15")
+}
+
+test "once night 16's gate is open again, Catriona comes out as she always did" {
+  catriona = night_after("aa  ddg", 16).villagers[2]
+  expect catriona.name == "Catriona" and catriona.status == :waiting(4)
+  expect catriona.destination.name == "Croft" and catriona.limit == 9
+}
+
+test "on night 42964, both kicks bring a warning, and no newcomer after them is hopeless" {
+  keys = "swswsaaw w swwsssddaadwds"
+  dusk = Night.new(42964).glen
+  var newcomers = 0
+  for typed in keys.find_or_end(' ')..keys.size {
+    (before, after) = (night_after(keys[..typed], 42964), night_after(keys[..typed + 1], 42964))
+    for slot, now in after.villagers {
+      if before.villagers[slot].status is :gone(_) and now.status is :waiting(_) {
+        expect model.limit_needed(dusk, now) is some(need) and need <= 11 and now.limit >= need - 2
+        newcomers += 1
+      }
+    }
+  }
+
+  expect newcomers > 0
+  expect screen_after(each("swswsaaw ", "swswsaaw w "), 42964).contains(gate_warning)
 }
 
 test "nothing moves after dawn" {
