@@ -183,6 +183,18 @@ pub fn has_fair_destination(glen: Glen, at: Junction) -> Bool {
   })
 }
 
+pub fn fair_spots(glen: Glen) -> Int {
+  waiting_spots(glen).count(at => has_fair_destination(glen, at))
+}
+
+pub fn gates_fall_short(glen: Glen) -> Bool { fair_spots(glen) < 19 }
+
+// Whether ducking a newcomer needs 11 at most, and their limit is from 2 under to 4 over that.
+pub fn has_fair_chance(glen: Glen, newcomer: Villager) -> Bool {
+  needed = limit_needed(glen, newcomer) else return false
+  needed <= 11 and max(needed - 2, 1) <= newcomer.limit <= min(needed + 4, 9)
+}
+
 // The lanes once the horse has kicked at this junction.
 pub fn lanes_after_kick(glen: Glen, at: Int) -> List<Lane> {
   glen.lanes.map(lane => if is_gate_beside(lane, at) {

@@ -53,8 +53,7 @@ const gate_swings = "The gate swings. It must have been the wind."
 const gate_warning = "The gate swings. Few folk can be ducked while the gates stand so."
 
 test "a kick that leaves the gates falling short brings a warning, and any other doesn't" {
-  glen = night_after("aa ", 16).glen
-  expect model.waiting_spots(glen).count(at => model.has_fair_destination(glen, at)) == 5
+  expect model.fair_spots(night_after("aa ", 16).glen) == 5
   expect screen_after("aa ", 16).contains(gate_warning)
   expect screen_after("aa  ", 16).contains(gate_swings)
   expect screen_after("sdd ").contains(gate_swings)
