@@ -12,11 +12,11 @@ None.
 6. I'm never stuck: gates alone cut nowhere off, and every night ends.
 7. All through a night, the map shows the lanes, gates, flocks and people as they are, and the table and Tab show the shortest open routes.
 8. Asking to quit, and then staying, changes nothing in the night.
-9. Each newcomer's limit is at most 2 under what ducking them needs, whenever any free junction and destination allow that.
+9. Every newcomer needs 11 at most, and their limit is at most 2 under that need. That's by dusk's gates while the gates fall short, and otherwise by the gates as they stand.
 10. The villager whom Tab names is the one whose route the map shows.
 11. At most one flock follows me, and it's always beside me, facing me.
 12. No two flocks ever share a lane, and none is ever in a gated lane or a way into the loch.
-13. A night on which no bleat or chase takes effect plays just as it did before the horse could work the sheep, apart from the length that a flock shows.
+13. A night on which no bleat or chase takes effect plays just as it did before the horse could work the sheep, apart from the length that a flock shows, and newcomers and a kick's news while the gates fall short.
 14. A bleat calls one flock at most, and brings it just one lane.
 15. With a flock beside me, a bleat calls no other, and moves none out of its lane.
 16. The map shows every lane's length, whether or not a flock is in it. No number means 1.
@@ -27,10 +27,11 @@ None.
 - A rider's first chance to leave is the next dry junction. The lane into the loch gives none, so whoever is still aboard at the shore can be ducked.
 - A turn adds nothing to a rider's suspicion while they have no open route.
 - When a ride ends, a newcomer comes out after the next action, at a junction with no place, villager or horse.
-- A limit is from 2 under to 4 over the suspicion that a ducking would need, but always from 1 to 9. That's reckoned as the gates stand when the villager comes out, with no flocks, and by a way that doesn't pass their destination.
+- A limit is from 2 under to 4 over the suspicion that a ducking would need, but always from 1 to 9. That's reckoned when the villager comes out, by the gates that rule 9 names, with no flocks, and by a way that doesn't pass their destination.
 - A newcomer who would need more than 11, or would have to pass their destination to reach the loch, gets a free junction and a destination that need 11 at most. Like any other, they prefer a place that's at least three steps away on the grid, and then one that fewer than two others are bound for. After that, they come out as near as they can to where they would have.
-- If no free junction has such a destination, a newcomer comes out at any of them. Even then they aren't bound for a place that they'd have to pass to reach the loch, unless every place is like that.
-- At dusk, at least half of the 38 junctions where a villager can wait have a destination that needs 11 at most. A night has the first such glen that its number gives.
+- The gates *fall short* while, as they stand, fewer than half of the 38 junctions where a villager can wait have a destination that needs 11 at most. They never do at dusk, since a night has the first glen of its number in which they don't.
+- While the gates fall short, a newcomer's junction, destination and limit are just what they'd be if the gates stood as at dusk. One who comes out after a kick goes by the gates as that kick left them. Suspicion, routes and the table always go by the gates as they stand.
+- Every kick that leaves the gates falling short brings the warning, even one that opens a gate, or finds them falling short already.
 - The horse starts in the loch. It has two ways in, and the horse may leave by either.
 - Lanes are 1 to 3 furlongs long. A gated lane is always 1, a junction has one gate at most, and only the horse moves gates.
 - A flock is *beside* the horse if its lane ends at the horse's junction. A lane is *free* if it has no gate and no flock, and isn't a way into the loch. *First* means in the order west, north, south, east.

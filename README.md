@@ -25,7 +25,9 @@ It needs a UTF-8 terminal of at least 80 by 24.
 
 A turn raises a rider's suspicion by the distance that it adds to their shortest open route. Once it's past their limit, they hop off at the next junction. But they only count lanes that are open, so kick a gate shut or put a flock in the way, and the road to the loch may become the honest one.
 
-A newcomer can be ducked for a suspicion of 11 at most, and their limit is at most 2 under what it takes. That's reckoned as the gates stand when they come out, and without the flocks. Only if no free junction has a destination that needs 11 at most may a newcomer need more, and their limit still stops at 9.
+A newcomer can be ducked for a suspicion of 11 at most, and their limit is at most 2 under what it takes. That's reckoned without the flocks, and as the gates stand when they come out, unless the gates fall short.
+
+The gates *fall short* while fewer than half of the 38 junctions where a villager can wait have a destination that needs 11 at most. After a kick that leaves them so, the news is "The gate swings. Few folk can be ducked while the gates stand so." Newcomers then come out just as they would if the gates stood as at dusk, so **such a newcomer may need more than 11 until you put the gates back.** Suspicion, routes and the table always go by the gates as they stand.
 
 The table below the map says how far each rider has to go, and what each turn would do to them:
 

@@ -60,7 +60,17 @@ pub spec fn is_clear(at: Junction, glen: Glen, horse: Junction) -> Bool {
   at != horse and at != glen.loch and every place in glen.places { place.at != at }
 }
 
-// The newcomer waits at a junction where there's nothing and nobody else.
+// Whether ducking a villager who is waiting needs 11 at most by this glen's gates, and their limit
+// is at most 2 under that.
+pub spec fn has_fair_chance(villager: Villager, glen: Glen) -> Bool {
+  villager.status is :waiting(start)
+    and shore_detour(glen, start, villager.destination.at) is some(need)
+    and need <= 11
+    and villager.limit >= need - 2
+}
+
+// The newcomer waits at a junction where there's nothing and nobody else. The glen should be a fair
+// one, since this panics if no such junction has a fair journey.
 pub fn make(
   slot: Size,
   glen: Glen,
@@ -71,25 +81,9 @@ pub fn make(
   claim is_newcomer(result, glen)
   claim result.status is :waiting(at) and is_clear(at, glen, horse)
   claim every other in others { other.status != result.status }
-
-  // If any free junction has a fair journey, the limit is at most 2 under what a ducking needs.
-  claim every at: Junction {
-    every place in glen.places {
-      if at != horse and is_free(glen, others, at) and is_fair(shore_detour(glen, at, place.at)) {
-        result.status is :waiting(start)
-          and shore_detour(glen, start, result.destination.at) is some(need)
-          and result.limit >= need - 2
-      }
-    }
-  }
+  claim has_fair_chance(result, glen)
 
   free = grid.junctions().filter(at => at != horse and is_free(glen, others, at))
-
-  // No free junction is missed.
-  prove every at: Junction {
-    if at != horse and is_free(glen, others, at) { grid.junctions()[at] == at and free.has(at) }
-  }
-
   drawn = rng.choice(free) else panic("there are more junctions than villagers")
 
   // A ride is dull if it passes the loch anyway, and hopeless if it goes nowhere near. So aim for a
@@ -101,21 +95,11 @@ pub fn make(
   // Other junctions are only tried when they have to be, so that a night's number keeps its game.
   if not is_fair(journey.needed) {
     fair = journeys(glen, free).filter(other => is_fair(other.needed))
-
-    // No fair journey is missed.
-    prove every at in free {
-      every place in glen.places {
-        if shore_detour(glen, at, place.at) returns need {
-          if is_fair(need) { not fair.is_empty() }
-        }
-      }
-    }
-
-    if best_of(fair, drawn, wanted, others) is some(better) { journey = better }
+    journey =
+      best_of(fair, drawn, wanted, others) else panic("a fair glen has fair junctions to spare")
   }
 
-  // If every place stands in the way of the loch, no limit is enough.
-  needed = journey.needed else max_limit
+  needed = journey.needed else panic("a fair journey has a way to the loch")
   Villager {
     name: rng.choice(names[slot]) else panic("each slot has names"),
     destination: journey.destination,

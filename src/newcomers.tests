@@ -33,50 +33,26 @@ test "nobody in the west of night 60's glen is bound for the Manse, the only way
   expect villager.status is :waiting(12 | 19) and villager.destination.name != "Manse"
 }
 
-test "a newcomer still comes out if every place stands in the way of the loch" {
-  var rng = random.new(each(1..=10))
-  glen = Glen { ..small_glen(), places: [Place { name: "Inn", at: 10 }] }
-  villager = make(0, glen, glen.loch, [], edit rng)
-  expect model.limit_needed(glen, villager) is none and 7 <= villager.limit <= 9
-}
-
 test "ducking night 1's fifth villager needs 11 at most" {
   night = Night.new(1)
   expect model.limit_needed(night.glen, night.villagers[4]) is some(needed) and needed <= 11
 }
 
-// A limit is from 2 under to 4 over what a ducking needs. It may only fall further short if every
-// free junction and destination would need more than one digit allows.
-fn check_limit(newcomer: Villager, glen: Glen, horse: Junction, others: [Villager]) {
-  need = model.limit_needed(glen, newcomer)
-  if need is some(needed) {
-    expect (needed - 2).clamp(1, 9) <= newcomer.limit <= (needed + 4).clamp(1, 9)
-    if newcomer.limit >= needed - 2 { return }
-  } else {
-    expect glen.places.all(destination => {
-      model.limit_needed(glen, Villager { ..newcomer, destination }) is none
-    })
-  }
-
-  for at in model.waiting_spots(glen) {
-    is_taken = at == horse or others.any(other => other.status == :waiting(at))
-    expect is_taken or not model.has_fair_destination(glen, at)
-  }
-}
-
 test "each newcomer has a way to the loch, and a limit near what it needs" (seed: u32) {
-  var night = Night.new(seed), rng = random.stream(seed, 1)
-  for slot, villager in night.villagers {
-    check_limit(villager, night.glen, night.horse, night.villagers[..slot])
-  }
-
+  var night = Night.new(seed), rng = random.stream(seed, 1), falls_short = false
+  dusk = copy night.glen
+  for villager in night.villagers { expect model.has_fair_chance(dusk, villager) }
   while not night.is_over() {
     before = copy night
-    night.act(Player.keen.choose(night, edit rng)) catch _ { continue }
+    action = Player.keen.choose(night, edit rng)
+    night.act(action) catch _ { continue }
+    if action is :kick_gate { falls_short = model.gates_fall_short(night.glen) }
     for slot, was in before.villagers {
       if was.status is not :gone(_) { continue }
-      others = night.villagers[..slot] + before.villagers[slot..]
-      check_limit(night.villagers[slot], night.glen, night.horse, others)
+      expect model.has_fair_chance(
+        if falls_short { dusk } else { night.glen },
+        night.villagers[slot],
+      )
     }
   }
 }
@@ -97,13 +73,4 @@ test "a newcomer finds the one free junction that needs 11 at most" {
   var rng = random.new(each(1..=20))
   expect make(0, long_road(), 4, [], edit rng).status == :waiting(3)
   expect make(0, long_road(), 5, [waiting_at(3)], edit rng).status == :waiting(4)
-}
-
-test "if no free junction needs 11 at most, a newcomer may come out at any of them" {
-  var rng = random.new(1)
-  newcomers = List.filled_by(20, _ => make(0, long_road(), 4, [waiting_at(3)], edit rng))
-  for newcomer in newcomers { check_limit(newcomer, long_road(), 4, [waiting_at(3)]) }
-  for at in [1, 2] {
-    expect newcomers.any(newcomer => newcomer.status == :waiting(Junction(at)))
-  }
 }

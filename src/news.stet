@@ -38,6 +38,8 @@ pub fn of_action(action: Action, before: Night, after: Night) -> Text {
   match action {
     :gallop(_) if is_let_go => "{of_gallop(before, after)} {left_behind}".trim()
     :gallop(_) => of_gallop(before, after)
+    :kick_gate if after.gates_fall_short() =>
+      "The gate swings. Few folk can be ducked while the gates stand so."
     :kick_gate => "The gate swings. It must have been the wind."
     :graze => "You eat some grass, as any horse would. It's revolting."
     :bleat if is_let_go => "You bleat a farewell. The flock is let go."

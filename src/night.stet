@@ -28,6 +28,9 @@ pub type Night {
   pub readonly score: Size = 0,
   pub readonly minute: Size = 0,
   rng: Rng,
+
+  // The glen as it was before the horse had touched a gate.
+  dusk: Glen,
 }
   // Nobody rides on once their limit is passed, and nobody mounts already suspicious.
   claim every villager in @villagers { is_content(villager) }
@@ -74,7 +77,7 @@ pub fn Night.new(seed: Int) -> Night {
     villagers.push(newcomers.make(slot, glen, glen.loch, villagers, edit rng))
   }
 
-  Night { horse: glen.loch, glen, villagers, rng }
+  Night { horse: glen.loch, glen, villagers, rng, dusk: glen }
 }
 
 fn fair_glen(edit rng: Rng) -> Glen {
@@ -103,6 +106,9 @@ pub fn Night.minutes_till_flocks_move(self) -> Size {
 
   minutes_per_flock_move - @minute % minutes_per_flock_move
 }
+
+// Whether, as the gates stand, fewer than half of the junctions have a fair journey.
+pub fn Night.gates_fall_short(self) -> Bool { not newcomers.is_fair_glen(@glen) }
 
 // Returns none for a villager whose ride has ended.
 pub fn Night.whereabouts(self, villager: Villager) -> Junction? {
@@ -265,7 +271,9 @@ fn Night.pass_time(edit self, minutes: Length) {
 fn Night.replace_villagers(edit self, is_replaced: [Bool]) {
   for slot in 0..@villagers.size {
     if is_replaced[slot] {
-      @villagers[slot] = newcomers.make(slot, @glen, @horse, @villagers, edit @rng)
+      // Gates that fall short would crowd newcomers into the few fair junctions that are left.
+      glen = if @gates_fall_short() { @dusk } else { @glen }
+      @villagers[slot] = newcomers.make(slot, glen, @horse, @villagers, edit @rng)
     }
   }
 }

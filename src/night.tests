@@ -14,7 +14,7 @@ fn night_at(horse: Junction, take villagers: List<Villager>) -> Night {
       }
   }
 
-  Night { glen: small_glen(), horse, villagers, rng: random.new(1) }
+  Night { glen: small_glen(), horse, villagers, rng: random.new(1), dusk: small_glen() }
 }
 
 test "a splash scores one for each rider who is still aboard" {
