@@ -49,6 +49,29 @@ test "Ctrl-C always ends the game at once, and isn't a success" {
   expect main() == 130
 }
 
+// What the program printed once it had left the full screen.
+fn printed_after_screen() -> Text {
+  after = Stdout.out.cut_bytes("\x1b[?1049l").1 else panic("it never left the full screen")
+  after.utf8_lossy()
+}
+
+test "Ctrl-C prints the night's number and score, once the terminal is put back" {
+  run_as_written()
+  Env.arguments = ["--night", "1"]
+  Stdin.after(1s, each("\rad\x03", "\radq\x03", "\rad?\x03"))
+  expect main() == 130 and Terminal.mode is :normal
+  expect printed_after_screen() == "Night 1: you ducked 1 villager.\n"
+}
+
+test "a signal prints nothing" {
+  run_as_written()
+  Env.arguments = ["--night", "1"]
+  Stdin.after(1s, "\rad")
+  Signals.after(2s, each(:term, :int, :hup, :quit))
+  _ = main()
+  expect printed_after_screen() == ""
+}
+
 test "Ctrl-C ends the game while it asks which way to chase" {
   run_as_written()
   Env.arguments = ["--night", "1"]
