@@ -1,4 +1,5 @@
 // These tests run the real main on a fake terminal. Time is simulated, so waiting takes no time.
+import random
 import sockets { FakeSignals }
 import system { FakeEnv, FakeLog, FakeStdin, FakeStdout }
 import unix { FakeTerminal }
@@ -61,6 +62,50 @@ test "Ctrl-C prints the night's number and score, once the terminal is put back"
   Stdin.after(1s, each("\rad\x03", "\radq\x03", "\rad?\x03"))
   expect main() == 130 and Terminal.mode is :normal
   expect printed_after_screen() == "Night 1: you ducked 1 villager.\n"
+}
+
+// Between them, these reach every page and question, and every way of quitting but Ctrl-C.
+const stray_keys: List<Text> = [
+  "a",
+  "w",
+  "s",
+  "d",
+  "ad",
+  " ",
+  "b",
+  "c",
+  "\t",
+  "?",
+  "\r",
+  "\r",
+  "q",
+  "qy",
+  "r",
+  "g".repeat(150),
+]
+
+test "whatever keys end the game, it prints the night's number and score, once" (seed: u32) {
+  run_as_written()
+  var rng = random.new(seed)
+  number = rng.choice([1, 4, seed]) else panic("there are nights")
+  Env.arguments = ["--night", "{number}"]
+  Terminal.columns = if rng.chance(0.1) { 79 } else { 80 }
+
+  // The same keys are typed into a view with no terminal, to learn how the night stands.
+  var app = App.new(number), session = ui.Session.new((Terminal.columns, 24)), typed = "\r"
+  for _ in 0..rng.below(12) {
+    keys = rng.choice(stray_keys) else panic("there are keys")
+    typed += keys
+    session.send_keys(keys)
+    _ = session.render((edit provider) => with ui.View = edit provider { view.show(edit app) })
+    if session.has_quit() { break }
+  }
+
+  Stdin.after(1s, "{typed}\x03")
+  expect main() == if session.has_quit() { 0 } else { 130 }
+  ducked: Text = if app.night.score == 1 { "1 villager" } else { "{app.night.score} villagers" }
+  expect printed_after_screen() == "Night {number}: you ducked {ducked}.\n"
+  expect Terminal.mode is :normal
 }
 
 test "a signal prints nothing" {
