@@ -16,10 +16,11 @@ None.
 10. The villager whom Tab names is the one whose route the map shows.
 11. At most one flock follows me, and it's always beside me, facing me.
 12. No two flocks ever share a lane, and none is ever in a gated lane or a way into the loch.
-13. A night on which no bleat or chase takes effect plays just as it did before the horse could work the sheep, apart from the length that a flock shows, and newcomers and a kick's news while the gates fall short.
+13. A night on which no bleat or chase takes effect plays just as it did before the horse could work the sheep, apart from the length that a flock shows, newcomers and a kick's news while the gates fall short, and what Ctrl-C prints.
 14. A bleat calls one flock at most, and brings it just one lane.
 15. With a flock beside me, a bleat calls no other, and moves none out of its lane.
 16. The map shows every lane's length, whether or not a flock is in it. No number means 1.
+17. Quitting by any key prints the night's number and score, once.
 
 ## Other rules
 - Five villagers are out at once, and the horse can carry them all, which the map shows as `♞A-E`. One who is waiting mounts as soon as the horse reaches their junction, and never tires of waiting.
@@ -55,7 +56,7 @@ None.
 - When the villager whom Tab has chosen is replaced, Tab names and shows the newcomer. At dawn the name moves to the bottom line, clear of the score.
 - A lane that's begun before dawn is finished. Riders who are still aboard at dawn score nothing.
 - A night's number is from 0 to 4294967295. The same number and the same keys give the same game.
-- Nothing is saved. Quitting prints the night's number and score.
+- Nothing is saved. A signal prints nothing, even SIGINT from another program, or the SIGHUP of a closed terminal.
 - An action that's refused isn't a night's first action, and nor is Tab or `?`, so `q` still quits at once after those.
 - Only a lowercase `y` confirms quitting. Every other key but Ctrl-C only withdraws the question, even Ctrl-Z. Pasted text doesn't close that question or the chase's, and nor does a key whose code the game doesn't know, such as the keypad's center.
 - While the terminal is too small, the game waits and takes no moves, and `q` quits at once. A question about quitting or chasing waits too.

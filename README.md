@@ -20,8 +20,10 @@ It needs a UTF-8 terminal of at least 80 by 24.
 | Tab | Show each villager's shortest open route in turn. A line below the map names them and their destination, and says if no route is open or their ride has ended |
 | `?` | Explain the map's symbols |
 | `q` | Quit. From your first action until dawn it asks first: `y` quits, and any other key only withdraws the question |
-| Ctrl-C | Quit at once |
+| Ctrl-C | Quit at once, with status 130 |
 | `n`, `r` | At dawn, play a new night, or the same one again |
+
+Either way of quitting prints the night's number and score, so you can play that night again with `--night`.
 
 A turn raises a rider's suspicion by the distance that it adds to their shortest open route. Once it's past their limit, they hop off at the next junction. But they only count lanes that are open, so kick a gate shut or put a flock in the way, and the road to the loch may become the honest one.
 
@@ -100,6 +102,7 @@ The proofs stop at the rules. They say nothing of the keys or the screen.
 - That every lane's length can be read off the map, even with a flock in it.
 - That a forecast's color matches its danger, that each villager has a color of their own, which their route shares, and that the horse is in reverse video. Other colors aren't checked.
 - That `q` asks first while a night is under way, and that staying changes nothing.
+- That quitting by any key prints the night's number and score once, and that a signal prints nothing.
 - That `c` asks which way, that only a gallop key answers, and that a refused chase is given the right reason.
 - That news of a flock fits beside the longest news of villagers.
 - That a night with no bleat or chase plays as it did before there were any. Four such nights are compared screen by screen.

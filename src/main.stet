@@ -5,6 +5,7 @@ import cli
 import io
 import screen_io { ScreenIo }
 import terminal
+import unix { SignalKind }
 import extra/term_ui as ui
 import ./app { App, NightNumber, random_night }
 import ./view
@@ -20,28 +21,31 @@ Options is cli.Cli { night as "--night N" }
 const time_to_stop = 5s
 
 // Takes over the terminal, runs the view until it ends, and then puts the terminal back.
-fn run_on_screen(edit app: App) -> ui.Ending {
+// Also returns the signal that stopped it, if one did.
+fn run_on_screen(edit app: App) -> (ui.Ending, SignalKind?) {
   options = ui.Options { uses_mouse: false, uses_alt: false }
-  (ending, received) = terminal.full_screen(time_to_stop, screen => with ScreenIo = screen.io() {
+  terminal.full_screen(time_to_stop, screen => with ScreenIo = screen.io() {
     ui.run(edit app, options, (edit draft, edit provider) => with ui.View = edit provider {
       view.show(edit draft)
     })
   })
-
-  // If a signal stopped the program, it exits by that signal once main has returned.
-  if received is some(signal) { Signals.exit_with_signal(signal) }
-  ending
 }
 
 fn main() -> u8 {
   options = cli.read<Options>("horse") catch e { return cli.report(e) }
   var app = App.new(options.night else random_night())
   app.shows_help = true
-  ending = run_on_screen(edit app) catch e {
+  (ending, received) = run_on_screen(edit app) catch e {
     return io.report(1, "horse: can't use the terminal: {e}")
   }
 
-  if ending is :quit { Console.print(app.summary()) }
+  // If a signal stopped the program, it exits by that signal once main has returned. Ctrl-C is read
+  // as a key, and isn't one.
+  match received {
+    some(signal) => Signals.exit_with_signal(signal)
+    none => Console.print(app.summary())
+  }
+
   match ending {
     :quit => 0
     :interrupted => 130  // as a shell reports Ctrl-C
