@@ -111,6 +111,18 @@ test "at dawn, the bottom line offers n, r and q, and no other key" {
   expect lines[23] == "n new night   r same night   q quit"
 }
 
+test "at dawn, the table has no direction headings and no forecasts" {
+  last_minute = trimmed_lines(screen_after("a" + "g".repeat(148)))
+  expect last_minute[18].ends_with("+0       +2 off!  SPLASH")
+
+  at_dawn = trimmed_lines(screen_after("a" + "g".repeat(149)))
+  expect at_dawn[15] == "Villager   Bound for   Suspicion/limit"
+  expect at_dawn[18] == "♞ Chrissie   Kirk  13    0/1 ○            still aboard, and dry"
+  for (row, initial) in [(16, "A"), (17, "B"), (19, "D"), (20, "E")] {
+    expect at_dawn[row].ends_with("waiting at ({initial})")
+  }
+}
+
 test "a night can't be thrown away by a stray key" {
   expect screen_after("ad" + each("n", "r")) == screen_after("ad")
 }
