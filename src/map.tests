@@ -145,6 +145,8 @@ test "the map shows every lane, gate, flock and villager, all night long" (seed:
     expect without_scenery(picture(night)) == plain_map(night)
     night.act(Player.keen.choose(night, edit rng)) catch _ {}
   }
+
+  expect without_scenery(picture(night)) == plain_map(night)
 }
 
 // A lane's length as a player reads it: the number in the lane's cells, or 1 if there's none.

@@ -58,6 +58,7 @@ test "what the screen forecasts is what happens" (seed: u32) {
 fn plain_rows(night: Night) -> List<Text> {
   var heading = "  Villager   Bound for   Suspicion/limit  "
   for direction in Direction.all {
+    if night.minute >= 150 { break }
     to = model.step(night.horse, direction)
     note: Text = match model.refusal(night.glen, night.horse, :gallop(direction)) {
       none => "{model.open_lane(night.glen, night.horse, to) else panic("it's open")} min"
@@ -94,6 +95,7 @@ fn plain_row(night: Night, villager: Villager) -> Text {
   }
 
   outlook: Text = match status {
+    :aboard if night.minute >= 150 => "still aboard, and dry"
     :aboard => Direction.all.map(way => plain_forecast(night, villager, way).pad_end(9)).join("")
     :waiting(_) => "waiting at ({name[..1]})"
     :gone(:delivered) => "arrived, and thanked you"
@@ -118,12 +120,14 @@ fn plain_forecast(night: Night, rider: Villager, direction: Direction) -> Text {
   }
 }
 
-test "every cell of the table agrees with the plain model, all night long" (seed: u32) {
+test "every cell of the table agrees with the plain model, from dusk to dawn" (seed: u32) {
   var night = Night.new(seed), rng = random.stream(seed, 1)
   while not night.is_over() {
     expect rows(night) == plain_rows(night)
     night.act(Player.keen.choose(night, edit rng)) catch _ {}
   }
+
+  expect rows(night) == plain_rows(night)
 }
 
 test "a flock lengthens a villager's distance, and it's ? once no route is open" {
