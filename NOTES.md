@@ -16,7 +16,7 @@ None.
 10. The villager whom Tab names is the one whose route the map shows.
 11. At most one flock follows me, and it's always beside me, facing me.
 12. No two flocks ever share a lane, and none is ever in a gated lane or a way into the loch.
-13. A night on which no bleat or chase takes effect plays just as it did before the horse could work the sheep, apart from the length that a flock shows, newcomers and a kick's news while the gates fall short, and what Ctrl-C prints.
+13. A night on which no bleat or chase takes effect plays just as it did before the horse could work the sheep, apart from the length that a flock shows, newcomers and a kick's news while the gates fall short, what Ctrl-C prints, and the table at dawn.
 14. A bleat calls one flock at most, and brings it just one lane.
 15. With a flock beside me, a bleat calls no other, and moves none out of its lane.
 16. The map shows every lane's length, whether or not a flock is in it. No number means 1.

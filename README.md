@@ -36,6 +36,8 @@ The table below the map says how far each rider has to go, and what each turn wo
       Villager   Bound for   Suspicion/limit  ←        ↑ 2 min  ↓ 1 min  → 1 min
     ♞ Chrissie   Kirk  11    0/1 ○                     +0       +2 off!  SPLASH
 
+At dawn no turns are left, so the table forecasts none, and a rider's row says "still aboard, and dry".
+
 Ten is a good night's work, and twenty is a legend's.
 
 ### Working the sheep
@@ -105,7 +107,7 @@ The proofs stop at the rules. They say nothing of the keys or the screen.
 - That quitting by any key prints the night's number and score once, and that a signal prints nothing.
 - That `c` asks which way, that only a gallop key answers, and that a refused chase is given the right reason.
 - That news of a flock fits beside the longest news of villagers.
-- That a night with no bleat or chase plays as it did before there were any. Four such nights are compared screen by screen.
+- That a night with no bleat or chase plays as it did before there were any, apart from the changes that rule 13 of NOTES.md lists. Four such nights are compared screen by screen.
 - That the bottom line offers only keys that work.
 - That the game rightly reckons what a ducking needs, which junctions are free, and whether a glen falls short, and that it only replaces a glen that does.
 - That a glen has six places, three flocks, some gates and two ways into the loch.

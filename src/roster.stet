@@ -29,6 +29,7 @@ fn show_row(runs: [Run]) {
 fn headings(night: Night) -> List<Run> {
   titles = ["  Villager", "Bound for", "Suspicion/limit"]
   about = titles.map(text => Run { text, style: palette.faint })
+  if night.is_over() { return about }
   about + Direction.all.map(direction => direction_heading(night, direction))
 }
 
@@ -63,6 +64,7 @@ fn cells(night: Night, slot: Size) -> List<Run> {
   ]
 
   outlook: List<Run> = match villager.status {
+    :aboard if night.is_over() => [Run { text: "still aboard, and dry", style: palette.faint }]
     :aboard => Direction.all.map(direction => forecast(night, slot, direction))
     :waiting(_) => [Run { text: "waiting at ({villager.initial()})", style: palette.faint }]
     :gone(:delivered) => [Run { text: "arrived, and thanked you", style: palette.caution }]
