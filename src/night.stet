@@ -35,6 +35,9 @@ pub type Night {
   // Nobody rides on once their limit is passed, and nobody mounts already suspicious.
   claim every villager in @villagers { is_content(villager) }
 
+  // Nothing has moved the loch or a place since dusk.
+  claim @dusk.loch == @glen.loch and @dusk.places == @glen.places
+
   // The glen stays playable, however the gates swing and the flocks wander.
   claim layout.are_well_laid(@glen.lanes) and layout.is_joined_up(@glen.lanes, @glen.loch)
   claim every flock in @glen.flocks { @glen.is_on_pasture(flock) }
@@ -67,9 +70,10 @@ spec fn is_content(villager: Villager) -> Bool {
 pub fn Night.new(seed: Int) -> Night {
   claim terminates
   claim result.score == 0 and result.minute == 0 and result.horse == result.glen.loch
-  claim newcomers.is_fair_glen(result.glen)
+  claim newcomers.is_fair_glen(result.glen) and result.dusk == result.glen
   claim result.villagers.size == 5
   claim every villager in result.villagers { newcomers.is_newcomer(villager, result.glen) }
+  claim every villager in result.villagers { newcomers.has_fair_chance(villager, result.glen) }
 
   var rng = random.new(seed), villagers = List<Villager>()
   glen = fair_glen(edit rng)
@@ -190,6 +194,21 @@ pub fn Night.act(edit self, action: Action) {
   claim if succeeds {
     every slot, villager in old @villagers {
       if villager.status is :gone(_) { newcomers.is_newcomer(@villagers[slot], @glen) }
+    }
+  }
+
+  // They have a fair chance by dusk's gates while the gates fall short, and otherwise by the gates
+  // as the action left them.
+  claim @dusk == old @dusk
+  claim if succeeds {
+    every slot, villager in old @villagers {
+      if villager.status is :gone(_) {
+        if newcomers.is_fair_glen(@glen) {
+          newcomers.has_fair_chance(@villagers[slot], @glen)
+        } else {
+          newcomers.has_fair_chance(@villagers[slot], @dusk)
+        }
+      }
     }
   }
 
