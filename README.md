@@ -93,8 +93,9 @@ These hold on every night, whatever the player does, unless the game crashes.
 - Each lane joins two neighboring junctions, and is the only one that does. A gated lane is one furlong long, and no junction has two gates.
 
 **A fair chance of a ducking** is only partly proved. It rests on the game's own reckoning of the suspicion that a ducking needs, and of the junctions where a villager can wait. Both are only tested.
-- The limit that's picked for a newcomer is at most 2 under what ducking them needs, as long as some free junction has a destination that needs 11 at most. That they come out with that limit, reckoned by the gates as they then stand, is only tested.
-- Each glen passes a check before its night begins, and the game would crash if 100 in a row failed. About one in 160 does. The check is that at least half of the junctions where a villager can wait have a destination that needs 11 at most. That it counts them rightly, and asks for half, is only tested.
+- Every newcomer needs 11 at most, and their limit is at most 2 under that need. That's by dusk's gates while the gates fall short, and otherwise by the gates as they stand when they come out.
+- The game would crash if no free junction allowed such a newcomer. One always does, given that there are 38 junctions where a villager can wait, which is only tested.
+- Each glen passes a check before its night begins, and the game would crash if 100 in a row failed. About one in 160 does. The check is that its gates don't fall short. That it counts the junctions rightly, and asks for half, is only tested, at dusk and after a kick alike.
 
 ## What's only tested
 
@@ -108,11 +109,12 @@ The proofs stop at the rules. They say nothing of the keys or the screen.
 - That `c` asks which way, that only a gallop key answers, and that a refused chase is given the right reason.
 - That news of a flock fits beside the longest news of villagers.
 - That a night with no bleat or chase plays as it did before there were any, apart from the changes that rule 13 of NOTES.md lists. Four such nights are compared screen by screen.
-- That the bottom line offers only keys that work.
-- That the game rightly reckons what a ducking needs, which junctions are free, and whether a glen falls short, and that it only replaces a glen that does.
+- That the bottom line offers only keys that work, and that the table offers no turns at dawn.
+- That the game rightly reckons what a ducking needs, which junctions are free, and whether the gates fall short, and that it only replaces a glen whose gates do.
+- That while the gates fall short, newcomers come out just as they would by dusk's gates, and that a kick's news warns of it just then.
 - That a glen has six places, three flocks, some gates and two ways into the loch.
 - That wandering flocks only turn around when they can't go on.
-- How a newcomer's name and destination are chosen, that they have a way to the loch, and that their limit suits it.
+- How a newcomer's name, junction and destination are chosen, and that their limit is at most 4 over their need.
 - That nothing crashes. Indexes and arithmetic are checked at run time, and so is that nobody acts after dawn.
 
 Whole nights of random play are also compared with a plain model of the rules, including the actions that are refused.

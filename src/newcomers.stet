@@ -42,9 +42,30 @@ fn is_fair(needed: Int?) -> Bool {
 
 // Whether at least half of the junctions where a villager can wait have a fair journey.
 pub fn is_fair_glen(glen: Glen) -> Bool {
-  starts = grid.junctions().filter(at => is_free(glen, [], at))
-  fair = starts.count(at => glen.places.any(place => is_fair(shore_detour(glen, at, place.at))))
-  2 * fair >= starts.size
+  starts = waiting_spots(glen)
+  2 * starts.count(at => has_fair_journey(glen, at)) >= starts.size
+}
+
+fn waiting_spots(glen: Glen) -> List<Junction> {
+  grid.junctions().filter(at => is_free(glen, [], at))
+}
+
+fn has_fair_journey(glen: Glen, at: Junction) -> Bool {
+  glen.places.any(place => is_fair(shore_detour(glen, at, place.at)))
+}
+
+// The horse and five villagers can't take all of a fair glen's 19 fair junctions.
+proof fn has_room(glen: Glen, horse: Junction, others: [Villager]) {
+  require is_fair_glen(glen), waiting_spots(glen).size == 38, others.size <= 5
+  claim any at in waiting_spots(glen) {
+    at != horse and is_free(glen, others, at) and has_fair_journey(glen, at)
+  }
+
+  fair = waiting_spots(glen).filter(at => has_fair_journey(glen, at))
+  taken = others.map(other => if other.status is :waiting(at) { at } else { horse }) + [horse]
+  prove fair.size >= 19
+  prove fair.all_distinct(at => at)
+  if every at in fair { taken.has(at) } { pigeonhole(fair, at => at, taken) }
 }
 
 // Whether a villager is as they should be when they first come out.
@@ -84,6 +105,12 @@ pub fn make(
   claim has_fair_chance(result, glen)
 
   free = grid.junctions().filter(at => at != horse and is_free(glen, others, at))
+
+  // No free junction is missed.
+  prove every at: Junction {
+    if at != horse and is_free(glen, others, at) { grid.junctions()[at] == at and free.has(at) }
+  }
+
   drawn = rng.choice(free) else panic("there are more junctions than villagers")
 
   // A ride is dull if it passes the loch anyway, and hopeless if it goes nowhere near. So aim for a
@@ -95,6 +122,23 @@ pub fn make(
   // Other junctions are only tried when they have to be, so that a night's number keeps its game.
   if not is_fair(journey.needed) {
     fair = journeys(glen, free).filter(other => is_fair(other.needed))
+
+    // No fair journey is missed.
+    prove every at in free {
+      every place in glen.places {
+        if shore_detour(glen, at, place.at) returns need {
+          if is_fair(need) { not fair.is_empty() }
+        }
+      }
+    }
+
+    // So the panic below can't be reached in a night's glen.
+    prove if is_fair_glen(glen) and waiting_spots(glen).size == 38 and others.size <= 5 {
+      not fair.is_empty()
+    } by {
+      has_room(glen, horse, others)
+    }
+
     journey =
       best_of(fair, drawn, wanted, others) else panic("a fair glen has fair junctions to spare")
   }
