@@ -125,8 +125,7 @@ pub fn distance_left(glen: Glen, villager: Villager, horse: Int) -> Int? {
   try found.get(from)
 }
 
-fn added_suspicion(glen: Glen, from: Int, to: Int, goal: Int) -> Int {
-  found = distances(glen, goal)
+fn added_suspicion(glen: Glen, found: Map<Int, Int>, from: Int, to: Int) -> Int {
   before = found.get(from) else return 0
   length = open_lane(glen, from, to) else panic("the horse took a closed lane")
   after = found.get(to) else panic("lanes go both ways")
@@ -135,9 +134,20 @@ fn added_suspicion(glen: Glen, from: Int, to: Int, goal: Int) -> Int {
 
 // A rider once the horse has galloped between these junctions.
 pub fn rider_after(glen: Glen, rider: Villager, from: Int, to: Int) -> Villager {
+  rider_after_by(glen, distances(glen, rider.destination.at), rider, from, to)
+}
+
+// The same, where `found` has the distances to the rider's destination.
+fn rider_after_by(
+  glen: Glen,
+  found: Map<Int, Int>,
+  rider: Villager,
+  from: Int,
+  to: Int,
+) -> Villager {
   if to == glen.loch { return Villager { ..rider, status: :gone(:ducked) } }
   var after = copy rider
-  after.suspicion += added_suspicion(glen, from, to, rider.destination.at)
+  after.suspicion += added_suspicion(glen, found, from, to)
   if after.suspicion > rider.limit { after.status = :gone(:hopped_off) }
   if to == rider.destination.at { after.status = :gone(:delivered) }
   after
@@ -148,13 +158,14 @@ pub fn rider_after(glen: Glen, rider: Villager, from: Int, to: Int) -> Villager 
 pub fn limit_needed(glen: Glen, villager: Villager) -> Int? {
   :waiting(start) = villager.status else panic("the ride has yet to begin")
   empty = Glen { ..glen, flocks: [] }
+  found = distances(empty, villager.destination.at)
   var reached = Set<Int>(), rides: List<(Size, Int)> = [(0, start)]
   while rides.min() is some((suspicion, at)) {
     reached.add(at)
     rider = Villager { ..villager, suspicion, limit: Size.largest(), status: :aboard }
     for next in [at - 9, at - 1, at + 1, at + 9] {
       if reached.has(next) or open_lane(empty, at, next) is none { continue }
-      after = rider_after(empty, rider, at, next)
+      after = rider_after_by(empty, found, rider, at, next)
       if after.status == :gone(:ducked) { return after.suspicion }
       if after.status is :aboard { rides.push((after.suspicion, next)) }
     }
