@@ -108,7 +108,7 @@ The proofs stop at the rules. They say nothing of the keys or the screen.
 - That quitting by any key prints the night's number and score once, and that a signal prints nothing.
 - That `c` asks which way, that only a gallop key answers, and that a refused chase is given the right reason.
 - That news of a flock fits beside the longest news of villagers.
-- That a night with no bleat or chase plays as it did before there were any, apart from the changes that rule 13 of NOTES.md lists. Four such nights are compared screen by screen.
+- That a night's number keeps its game. Four nights with no bleat or chase are compared with their recorded screens.
 - That the bottom line offers only keys that work, and that the table offers no turns at dawn.
 - That the game rightly reckons what a ducking needs, which junctions are free, and whether the gates fall short, and that it only replaces a glen whose gates do.
 - That while the gates fall short, newcomers come out just as they would by dusk's gates, and that a kick's news warns of it just then.
