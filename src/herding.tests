@@ -1,49 +1,20 @@
 // These type keys into the view, and read the flocks back from the screen.
-import extra/term_ui as ui
-import ./app { App }
+import ./games { Game, play }
 import ./model
 import ./samples { small_glen }
-import ./view
-
-type Game { app: App, screen: Text, has_quit: Bool }
-
-fn play(night: u32, keys: Str) -> Game {
-  var app = App.new(night), session = ui.Session.new((80, 24))
-  session.send_keys(keys)
-  frame = session.render((edit provider) => with ui.View = edit provider { view.show(edit app) })
-  Game { app, screen: frame.text(), has_quit: session.has_quit() }
-}
-
-fn Game.shows(self, text: Str) -> Bool { @screen.contains(text) }
 
 // What the map shows in the last lane of a path that starts at the horse.
 fn Game.lane(self, path: [Direction]) -> Text {
-  var from = Int(@app.night.horse), to = from
+  var from = Int(@night().horse), to = from
   for direction in path { (from, to) = (to, model.step(to, direction)) }
-  (x, y) = (min(from, to) % 9 * 9, min(from, to) / 9 * 3)
-  (column, row) = if (from - to).abs() == 1 { (x + 6, y + 1) } else { (x + 2, y + 2) }
-  @cells(row, column, 4)
-}
-
-// What the map shows in the lane south of a junction. Rows and columns count from 1.
-fn Game.lane_south(self, row: Int, column: Int) -> Text { @cells(row * 3 - 1, column * 9 - 7, 4) }
-
-fn Game.distance(self, slot: Size) -> Text { @cells(16 + slot, 20, 6).trim() }
-
-fn Game.forecast_west(self, slot: Size) -> Text { @cells(16 + slot, 43, 9).trim() }
-
-fn Game.forecast_north(self, slot: Size) -> Text { @cells(16 + slot, 52, 9).trim() }
-
-fn Game.cells(self, row: Int, column: Int, count: Size) -> Text {
-  @screen.lines()[row].char_list()[column..].first_items(count).map(cell => "{cell}").join("")
+  @screen().lane(from, to)
 }
 
 // Checks that `refused` changes nothing on the screen but the news, and returns that.
 fn refusal(night: u32, typed: Str, refused: Str) -> Text {
-  (before, after) = (play(night, typed), play(night, typed + refused))
-  (was, now) = (before.screen.lines(), after.screen.lines())
-  expect now[..21] == was[..21] and now[23] == was[23]
-  now[21].trim()
+  (before, after) = (play(night, typed).screen(), play(night, typed + refused).screen())
+  expect after.above_news() == before.above_news() and after.bottom_line() == before.bottom_line()
+  after.news()
 }
 
 test "a bleat turns a flock to follow, and it closes the lane behind the horse" {
@@ -58,12 +29,12 @@ test "a bleat turns a flock to follow, and it closes the lane behind the horse" 
 test "a follower stays put when the other flocks move" {
   (before, after) = (play(1, "sdba"), play(1, "sdbag"))
   expect after.lane([:east]) == "←BAA"
-  expect after.app.night.glen.flocks.count(flock => before.app.night.glen.flocks.has(flock)) == 1
+  expect after.night().glen.flocks.count(flock => before.night().glen.flocks.has(flock)) == 1
 }
 
 test "a follower is left behind at the loch" {
   game = play(1, "sdbagw")
-  expect game.app.night.horse == game.app.night.glen.loch
+  expect game.night().horse == game.night().glen.loch
   expect game.lane([:south, :east]) == "←baa" and game.shows("left behind")
 }
 
@@ -87,7 +58,7 @@ test "a flock that's let go or left behind may wander during that same action" {
 
 test "a follower makes the way to the loch look honest to Davina" {
   game = play(196, "abwddsa")
-  davina = game.app.night.villagers[3]
+  davina = game.night().villagers[3]
   expect davina.status == :gone(:ducked) and davina.suspicion == 0 and game.shows("Dawn in 142")
   expect game.shows("SPLASH! In went Davina, boots and all. Your flock was left behind.")
   expect play(196, "agwd").shows("♞ Davina")
@@ -105,7 +76,7 @@ const none_in_earshot = "There's no flock within earshot. A bleat only carries o
 test "with no flock near the horse, b and c are refused, and don't begin the night" {
   expect refusal(1, "", "b") == none_in_earshot
   expect refusal(1, "", "c") == "There's no flock beside you."
-  expect play(1, each("bq", "cq")).has_quit
+  expect play(1, each("bq", "cq")).has_quit()
 }
 
 test "a flock within earshot comes into the lane between, and is a follower like any other" {
@@ -116,7 +87,7 @@ test "a flock within earshot comes into the lane between, and is a follower like
   expect refusal(1, "sb", "d").contains("They'll follow you till b lets them go.")
 
   in_loch = play(1, "sbw")
-  expect in_loch.app.night.horse == in_loch.app.night.glen.loch and in_loch.shows("left behind")
+  expect in_loch.night().horse == in_loch.night().glen.loch and in_loch.shows("left behind")
 }
 
 test "a flock that's only within earshot can't be chased" {
@@ -126,29 +97,29 @@ test "a flock that's only within earshot can't be chased" {
 
 test "a called flock makes the way to the loch look honest to Ewan" {
   (before, after) = (play(151, "ss"), play(151, "ssb"))
-  expect before.distance(4) == "6" and before.forecast_north(4) == "+2 off!"
+  expect before.screen().distance(4) == "6" and before.screen().forecast(4, :north) == "+2 off!"
   expect before.lane([:east]) == "─2──"
   expect after.lane([:east]) == "←BA2" and after.shows("Dawn in 147")
-  expect after.forecast_north(4) == "+0" and after.app.night.villagers[4].suspicion == 0
+  expect after.screen().forecast(4, :north) == "+0" and after.night().villagers[4].suspicion == 0
   expect play(151, "ssbww").shows("In went Ewan") and play(151, "ssbww").shows("Dawn in 145")
 
   // His route now takes the flock's old lane, which is three furlongs.
-  expect after.distance(4) == "9" and after.lane([:east, :north]).trim() == "3"
+  expect after.screen().distance(4) == "9" and after.lane([:east, :north]).trim() == "3"
 }
 
 test "a flock shows its lane's length, whether it wanders, follows or dozes" {
   (before, called, chased) = (play(151, "ss"), play(151, "ssb"), play(151, "ssbca"))
-  expect before.lane_south(1, 5) == "ba3↓" and before.lane_south(3, 5) == "ba3↓"
-  expect before.lane_south(2, 8) == "ba2↓"
-  expect called.lane([:east]) == "←BA2" and called.lane_south(3, 5).trim() == "3"
-  expect called.distance(4) == "9"
+  expect before.screen().lane_south(1, 5) == "ba3↓" and before.screen().lane_south(3, 5) == "ba3↓"
+  expect before.screen().lane_south(2, 8) == "ba2↓"
+  expect called.lane([:east]) == "←BA2" and called.screen().lane_south(3, 5).trim() == "3"
+  expect called.screen().distance(4) == "9"
   expect chased.lane([:west]) == "←zz2" and chased.shows("Dawn in 146")
 }
 
 test "a flock in a lane of 1 shows no number" {
-  dusk = play(1, "")
-  expect dusk.lane_south(2, 2) == "ba2↓"
-  expect dusk.lane_south(2, 8) == "baa↓" and dusk.lane_south(4, 3) == "baa↓"
+  dusk = play(1)
+  expect dusk.screen().lane_south(2, 2) == "ba2↓"
+  expect dusk.screen().lane_south(2, 8) == "baa↓" and dusk.screen().lane_south(4, 3) == "baa↓"
 }
 
 test "of flocks within earshot to the north and the south, the northern one comes" {
@@ -170,7 +141,7 @@ test "a flock that's dozing and facing away comes too, and stays when the others
   expect play(1, "sdcw").lane([:north, :east]) == "zzz→"
   expect before.lane([:north]) == "BAA↓" and before.shows("Dawn in 146")
   expect after.lane([:north]) == "BAA↓"
-  expect after.app.night.glen.flocks.count(flock => before.app.night.glen.flocks.has(flock)) == 1
+  expect after.night().glen.flocks.count(flock => before.night().glen.flocks.has(flock)) == 1
 }
 
 test "with a flock beside the horse, one that's within earshot isn't called" {
@@ -205,9 +176,9 @@ test "a flock that's beyond a gate doesn't keep the next one from coming" {
 
 test "a chased flock makes the way to the loch look honest to Eachann" {
   (before, after) = (play(160, "sd"), play(160, "sdcs"))
-  expect before.distance(4) == "6" and before.forecast_west(4) == "+2 off!"
+  expect before.screen().distance(4) == "6" and before.screen().forecast(4, :west) == "+2 off!"
   expect after.lane([:south]) == "zzz↓" and after.shows("chased")
-  expect after.distance(4) == "8" and after.forecast_west(4) == "+0"
+  expect after.screen().distance(4) == "8" and after.screen().forecast(4, :west) == "+0"
   expect play(160, "sdcsaw").shows("In went Eachann") and play(160, "sdcsaw").shows("Dawn in 145")
 }
 
@@ -225,7 +196,7 @@ test "a dozing flock can be led, or chased again" {
 
 test "a driven flock turns if it can't run straight on, and leaves its lane open" {
   expect play(1, "sdcw").lane([:north, :east]) == "zzz→"
-  expect play(1, "sdcww").app.night.horse == model.step(play(1, "sd").app.night.horse, :north)
+  expect play(1, "sdcww").night().horse == model.step(play(1, "sd").night().horse, :north)
 }
 
 test "a driven follower runs straight on, and wakes if the sheep move in that minute" {
@@ -242,7 +213,7 @@ test "chasing another flock leaves the follower as it is" {
 test "with no follower, the first flock beside the horse is chased into a free lane" {
   game = play(4, "asacw")
   expect game.lane([:north]) == "zz2↑" and not game.lane([:west]).contains("ba")
-  expect game.lane([:south]) == play(4, "asa").lane([:south]) and game.distance(2) == "8"
+  expect game.lane([:south]) == play(4, "asa").lane([:south]) and game.screen().distance(2) == "8"
 }
 
 test "a chase that's refused says why, takes no time, and closes the question" {

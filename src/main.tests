@@ -4,6 +4,7 @@ import sockets { FakeSignals }
 import system { FakeEnv, FakeLog, FakeStdin, FakeStdout }
 import unix { FakeTerminal }
 import extra/tui
+import ./games { grazing, play }
 
 with Env = FakeEnv.new(),
   Log = FakeLog.new(),
@@ -19,6 +20,19 @@ fn last_screen() -> Text {
   screen.frame(0).text()
 }
 
+// What the program printed once it had left the full screen.
+fn printed_after_screen() -> Text {
+  after = Stdout.out.cut_bytes("\x1b[?1049l").1 else panic("it never left the full screen")
+  after.utf8_lossy()
+}
+
+// Has main play this night, and types these keys a second after it starts.
+fn set_up_night(number: u32, keys: Str) {
+  run_as_written()  // If a key were lost, the program would rightly keep running.
+  Env.arguments = ["--night", "{number}"]
+  Stdin.after(1s, keys)
+}
+
 test "q quits, and the terminal is put back" {
   // If the q were lost, the program would rightly keep running.
   run_as_written()
@@ -29,37 +43,25 @@ test "q quits, and the terminal is put back" {
 }
 
 test "before the first action, q quits at once and prints the score" {
-  run_as_written()
-  Env.arguments = ["--night", "1"]
-  Stdin.after(1s, "\rq")
+  set_up_night(1, "\rq")
   expect main() == 0 and Stdout.out.ends_with("Night 1: you ducked 0 villagers.\n")
 }
 
 test "a night goes on after a stray q, until y answers the question" {
-  run_as_written()
-  Env.arguments = ["--night", "1"]
-  Stdin.after(1s, each("\radqaqq", "\raqqd"))
+  set_up_night(1, each("\radqaqq", "\raqqd"))
   Stdin.after(2s, "qy")
   expect main() == 0 and Stdout.out.ends_with("Night 1: you ducked 1 villager.\n")
 }
 
 test "Ctrl-C always ends the game at once, and isn't a success" {
   run_as_written()
-  keys: Text = each("", "\rg", "\rgq", "\rg?q", "\r" + "g".repeat(150))
+  keys: Text = each("", "\rg", "\rgq", "\rg?q", "\r" + grazing(150))
   Stdin.after(1s, "{keys}\x03")
   expect main() == 130
 }
 
-// What the program printed once it had left the full screen.
-fn printed_after_screen() -> Text {
-  after = Stdout.out.cut_bytes("\x1b[?1049l").1 else panic("it never left the full screen")
-  after.utf8_lossy()
-}
-
 test "Ctrl-C prints the night's number and score, once the terminal is put back" {
-  run_as_written()
-  Env.arguments = ["--night", "1"]
-  Stdin.after(1s, each("\rad\x03", "\radq\x03", "\rad?\x03"))
+  set_up_night(1, each("\rad\x03", "\radq\x03", "\rad?\x03"))
   expect main() == 130 and Terminal.mode is :normal
   expect printed_after_screen() == "Night 1: you ducked 1 villager.\n"
 }
@@ -81,7 +83,7 @@ const stray_keys: List<Text> = [
   "q",
   "qy",
   "r",
-  "g".repeat(150),
+  grazing(150),
 ]
 
 test "whatever keys end the game, it prints the night's number and score, once" (seed: u32) {
@@ -92,35 +94,31 @@ test "whatever keys end the game, it prints the night's number and score, once" 
   Terminal.columns = if rng.chance(0.1) { 79 } else { 80 }
 
   // The same keys are typed into a view with no terminal, to learn how the night stands.
-  var app = App.new(number), session = ui.Session.new((Terminal.columns, 24)), typed = "\r"
+  var game = play(number, size: (Terminal.columns, 24)), typed = "\r"
   for _ in 0..rng.below(12) {
     keys = rng.choice(stray_keys) else panic("there are keys")
     typed += keys
-    session.send_keys(keys)
-    _ = session.render((edit provider) => with ui.View = edit provider { view.show(edit app) })
-    if session.has_quit() { break }
+    game.type_keys(keys)
+    if game.has_quit() { break }
   }
 
   Stdin.after(1s, "{typed}\x03")
-  expect main() == if session.has_quit() { 0 } else { 130 }
-  ducked: Text = if app.night.score == 1 { "1 villager" } else { "{app.night.score} villagers" }
+  expect main() == if game.has_quit() { 0 } else { 130 }
+  score = game.night().score
+  ducked: Text = if score == 1 { "1 villager" } else { "{score} villagers" }
   expect printed_after_screen() == "Night {number}: you ducked {ducked}.\n"
   expect Terminal.mode is :normal
 }
 
 test "a signal prints nothing" {
-  run_as_written()
-  Env.arguments = ["--night", "1"]
-  Stdin.after(1s, "\rad")
+  set_up_night(1, "\rad")
   Signals.after(2s, each(:term, :int, :hup, :quit))
   _ = main()
   expect printed_after_screen() == ""
 }
 
 test "Ctrl-C ends the game while it asks which way to chase" {
-  run_as_written()
-  Env.arguments = ["--night", "1"]
-  Stdin.after(1s, "\rsdc")
+  set_up_night(1, "\rsdc")
   Stdin.after(2s, "\x03")
   expect main() == 130 and last_screen().contains("Chase which way?")
 }
@@ -138,19 +136,15 @@ test "it says so if there's no terminal" {
 }
 
 test "--night chooses the night" {
-  run_as_written()
-  Env.arguments = ["--night", "1"]
-  Stdin.after(1s, "\ra")
+  set_up_night(1, "\ra")
   Stdin.after(2s, "qy")
   expect main() == 0 and last_screen().contains("Chrissie climbs up")
   expect Stdout.out.ends_with("Night 1: you ducked 0 villagers.\n")
 }
 
 test "Tab names a villager even under NO_COLOR" {
-  run_as_written()
-  Env.arguments = ["--night", "1"]
   Env.vars["NO_COLOR"] = "1"
-  Stdin.after(1s, "\r\t\t")
+  set_up_night(1, "\r\t\t")
   Stdin.after(2s, "q")
   expect main() == 0 and last_screen().contains("Bridie's route to the Kirk")
 }

@@ -1,8 +1,9 @@
-import ./grid { Direction }
+import ./games { play }
 import ./model
 import ./players { Player }
+import ./screens { lane_cells }
 
-fn picture(night: Night, traced: Size? = none) -> Text {
+pub fn picture(night: Night, traced: Size? = none) -> Text {
   var frame = Frame.new((78, height))
   draw(edit frame, night, traced)
   frame.text()
@@ -151,11 +152,7 @@ test "the map shows every lane, gate, flock and villager, all night long" (seed:
 
 // A lane's length as a player reads it: the number in the lane's cells, or 1 if there's none.
 fn length_shown(lines: [Text], lane: Lane) -> Int {
-  (a, b) = (min(lane.ends.0, lane.ends.1), max(lane.ends.0, lane.ends.1))
-  (x, y) = (a % 9 * 9, a / 9 * 3)
-  (row, column) = if b == a + 1 { (y, x + 5) } else { (y + 1, x + 1) }
-  cells = lines[row].pad_end(78).char_list()[column..column + 4].map(cell => "{cell}")
-  numbers = cells.filter_map(cell => cell.to_int())
+  numbers = lane_cells(lines, lane.ends.0, lane.ends.1).chars.filter_map(cell => "{cell}".to_int())
   expect numbers.size <= 1
   numbers.first() else 1
 }
@@ -170,11 +167,7 @@ test "every lane's length can be read, whatever else is on the map, all night lo
 }
 
 test "a horse with all five aboard doesn't hide the gate beside it" {
-  var night = Night.new(8)
-  for key in "dsadwdwwdwsdaaawaasasaaw".bytes {
-    night.act(:gallop(Direction.all["awsd".find(key) else panic("it's one of those keys")]))
-  }
-
+  night = play(8, "dsadwdwwdwsdaaawaasasaaw").night()
   expect night.villagers.all(villager => villager.status is :aboard)
   expect picture(night).contains("♞A-E[ ]")
   expect without_scenery(picture(night)) == plain_map(night)

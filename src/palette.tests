@@ -1,26 +1,16 @@
 // These read the colors off the whole screen. They name no style of the palette's, so that a
 // mistake in the palette is caught too.
 import random
-import extra/term_ui as ui
 import extra/tui { Frame, Run }
 import ./app { App }
+import ./games { Game, play }
 import ./players { Player }
-import ./view
-
-fn screen_of(take app: App, keys: Str = "") -> Frame {
-  var session = ui.Session.new((80, 24))
-  session.send_keys(keys)
-  session.render((edit provider) => with ui.View = edit provider { view.show(edit app) })
-}
+import ./screens { map_runs, villager_runs }
 
 // The style of `text`, which has to be in this row and all in one style.
 fn style_of(row: [Run], text: Str) -> Style {
   row.first_where(run => run.text.contains(text))?.style else panic("no run has {text}")
 }
-
-fn map_runs(screen: Frame) -> List<Run> { screen.runs()[1..14].flat_map(row => row) }
-
-fn table_row(screen: Frame, slot: Size) -> List<Run> { screen.runs()[16 + slot] }
 
 fn route_colors(screen: Frame) -> List<Color> {
   heavy = map_runs(screen).filter(run => run.text.contains("━") or run.text.contains("┃"))
@@ -28,22 +18,22 @@ fn route_colors(screen: Frame) -> List<Color> {
 }
 
 test "Chrissie's safe turn is green, the one that loses her is red, and her splash is cyan" {
-  row = table_row(screen_of(App.new(1), "a"), 2)
+  row = villager_runs(play(1, "a").frame, 2)
   expect style_of(row, "+0").color == :green
   expect style_of(row, "+2 off!").color == :red
   expect style_of(row, "SPLASH").color == :cyan
 }
 
 test "Bridie's route has the color of her name, and not that of Angus's" {
-  screen = screen_of(App.new(1), "\t\t")
-  angus = style_of(table_row(screen, 0), "Angus").color
-  bridie = style_of(table_row(screen, 1), "Bridie").color
+  screen = play(1, "\t\t").frame
+  angus = style_of(villager_runs(screen, 0), "Angus").color
+  bridie = style_of(villager_runs(screen, 1), "Bridie").color
   colors = route_colors(screen)
   expect not colors.is_empty() and colors.all(color => color == bridie) and bridie != angus
 }
 
 test "the horse and its rider are in reverse video" {
-  expect style_of(map_runs(screen_of(App.new(1), "a")), "♞C").reverse
+  expect style_of(map_runs(play(1, "a").frame), "♞C").reverse
 }
 
 // The color that a cell of the table should have, or none if it isn't a forecast.
@@ -68,14 +58,14 @@ fn check_forecasts(row: [Run]) {
 }
 
 fn check_colors(app: App) {
-  screen = screen_of(app)
+  screen = Game.new(app).frame
   on_map = map_runs(screen)
   reversed = on_map.filter(run => run.style.reverse)
   expect reversed.size == 1 and reversed[0].text.contains("♞")
 
   var taken: List<Color> = [:usual]
   for slot, villager in app.night.villagers {
-    row = table_row(screen, slot)
+    row = villager_runs(screen, slot)
     check_forecasts(row)
     color = style_of(row, villager.name).color
     expect not taken.has(color)

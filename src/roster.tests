@@ -1,8 +1,9 @@
 import random
 import ./model
 import ./players { Player }
+import ./screens { forecast_cell }
 
-fn rows(night: Night) -> List<Text> {
+pub fn rows(night: Night) -> List<Text> {
   var session = ui.Session.new((78, 6))
   frame = session.render((edit provider) => with ui.View = edit provider { show(night) })
   frame.text().lines().map(line => copy line.trim_end())
@@ -18,15 +19,6 @@ test "the roster shows each villager's limit, and what each turn would do to a r
     == "♞ Chrissie   Kirk  11    0/1 ○                     +0       +2 off!  SPLASH"
   night.act(:gallop(:south))
   expect rows(night)[3] == "  Chrissie   Kirk        2/1 ●            hopped off"
-}
-
-fn forecast_cell(row: Str, direction: Direction) -> Text {
-  var cell = ""
-  for column, char in row.char_list() {
-    if column >= 42 and (column - 42) / 9 == Int(direction) { cell.push_char(char) }
-  }
-
-  cell.trim()
 }
 
 test "what the screen forecasts is what happens" (seed: u32) {
