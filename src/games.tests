@@ -1,4 +1,5 @@
 // Plays the game with no terminal, for tests that type keys and read the screen.
+import random
 import extra/term_ui as ui
 import extra/tui { Frame, Key, Mods }
 import ./app { App }
@@ -22,6 +23,17 @@ pub fn Game.new(take app: App, keys: Str = "", size: (Int, Int) = (80, 24)) -> G
 
 // The keys that let this many minutes pass.
 pub fn grazing(minutes: Size) -> Text { "g".repeat(minutes) }
+
+// The screen after each key of a night on which these are typed at random. The last is at dawn.
+pub fn screens_of_random_keys(number: u32, keys: [Str]) -> List<Screen> {
+  var game = play(number), rng = random.stream(number, 1), seen = List<Screen>()
+  while not game.night().is_over() {
+    game.type_keys(keys[rng.below(keys.size)])
+    seen.push(game.screen())
+  }
+
+  seen
+}
 
 pub fn Game.type_keys(edit self, keys: Str) {
   @session.send_keys(keys)

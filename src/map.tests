@@ -1,6 +1,6 @@
 import ./games { play }
 import ./model
-import ./players { Player }
+import ./players { dusk_to_dawn }
 import ./screens { lane_cells }
 
 pub fn picture(night: Night, traced: Size? = none) -> Text {
@@ -141,13 +141,7 @@ fn stroke(glen: Glen, a: Int, b: Int) -> Str {
 }
 
 test "the map shows every lane, gate, flock and villager, all night long" (seed: u32) {
-  var night = Night.new(seed), rng = random.stream(seed, 1)
-  while not night.is_over() {
-    expect without_scenery(picture(night)) == plain_map(night)
-    night.act(Player.keen.choose(night, edit rng)) catch _ {}
-  }
-
-  expect without_scenery(picture(night)) == plain_map(night)
+  for night in dusk_to_dawn(seed) { expect without_scenery(picture(night)) == plain_map(night) }
 }
 
 // A lane's length as a player reads it: the number in the lane's cells, or 1 if there's none.
@@ -158,11 +152,10 @@ fn length_shown(lines: [Text], lane: Lane) -> Int {
 }
 
 test "every lane's length can be read, whatever else is on the map, all night long" (seed: u32) {
-  var night = Night.new(seed), rng = random.stream(seed, 1)
-  while not night.is_over() {
+  var rng = random.new(seed)
+  for night in dusk_to_dawn(seed) {
     lines = picture(night, Size.of(rng.between(-1, 4))).lines().map(line => copy line)
     for lane in night.glen.lanes { expect length_shown(lines, lane) == lane.length }
-    night.act(Player.keen.choose(night, edit rng)) catch _ {}
   }
 }
 
@@ -210,9 +203,6 @@ fn check_route(night: Night, slot: Size) {
 }
 
 test "a traced route is a shortest open one, and hides nothing, all night long" (seed: u32) {
-  var night = Night.new(seed), rng = random.stream(seed, 1)
-  while not night.is_over() {
-    check_route(night, rng.below(5))
-    night.act(Player.keen.choose(night, edit rng)) catch _ {}
-  }
+  var rng = random.new(seed)
+  for night in dusk_to_dawn(seed) { check_route(night, rng.below(5)) }
 }

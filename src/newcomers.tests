@@ -2,7 +2,7 @@ import ./glen { Lane, Place }
 import ./landscape
 import ./model
 import ./night { Night }
-import ./players { Player }
+import ./players { Player, Step }
 import ./samples { rider, small_glen }
 
 expect shore_detour(small_glen(), 11, 9) == 0
@@ -39,19 +39,18 @@ test "ducking night 1's fifth villager needs 11 at most" {
 }
 
 test "each newcomer has a way to the loch, and a limit near what it needs" (seed: u32) {
-  var night = Night.new(seed), rng = random.stream(seed, 1), falls_short = false
+  night = Night.new(seed)
+  var falls_short = false
   dusk = copy night.glen
   for villager in night.villagers { expect model.has_fair_chance(dusk, villager) }
-  while not night.is_over() {
-    before = copy night
-    action = Player.keen.choose(night, edit rng)
-    night.act(action) catch _ { continue }
-    if action is :kick_gate { falls_short = model.gates_fall_short(night.glen) }
+  for step in Player.keen.steps(seed) {
+    Step { before, action, after, refusal: none } = step else continue
+    if action is :kick_gate { falls_short = model.gates_fall_short(after.glen) }
     for slot, was in before.villagers {
       if was.status is not :gone(_) { continue }
       expect model.has_fair_chance(
-        if falls_short { dusk } else { night.glen },
-        night.villagers[slot],
+        if falls_short { dusk } else { after.glen },
+        after.villagers[slot],
       )
     }
   }

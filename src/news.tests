@@ -1,7 +1,6 @@
-import random
 import extra/term_ui as ui
 import ./model
-import ./players { Player }
+import ./players { Player, Step }
 import ./samples { kirk, rider }
 
 fn listed(names: [Str]) -> Text { names_of(names.map(name => rider(name, kirk(), 1))) }
@@ -16,13 +15,10 @@ fn tells(news: Str, villager: Villager, words: Str) -> Bool {
 }
 
 test "the news tells what happened to each villager, and nothing that didn't" (seed: u32) {
-  var night = Night.new(seed), rng = random.stream(seed, 1)
-  while not night.is_over() {
-    before = copy night
-    action = Player.keen.choose(night, edit rng)
-    night.act(action) catch _ { continue }
-    news = of_action(action, before, night)
-    for slot, now in night.villagers {
+  for step in Player.keen.steps(seed) {
+    Step { before, action, after, refusal: none } = step else continue
+    news = of_action(action, before, after)
+    for slot, now in after.villagers {
       was = before.villagers[slot]
       has_mounted = was.status is :waiting(_) and now.status is :aboard
       expect tells(news, now, "climbs up: \"To the {now.destination.name}") == has_mounted
@@ -44,20 +40,17 @@ fn fits(news: Str) -> Bool {
 }
 
 test "the news tells what the horse did to a flock, and still fits" (seed: u32) {
-  var night = Night.new(seed), rng = random.stream(seed, 1)
-  while not night.is_over() {
-    before = copy night
-    action = Player.keen.choose(night, edit rng)
-    night.act(action) catch _ { continue }
-    news = of_action(action, before, night)
-    (had, has) = (has_follower(before), has_follower(night))
+  for step in Player.keen.steps(seed) {
+    Step { before, action, after, refusal: none } = step else continue
+    news = of_action(action, before, after)
+    (had, has) = (has_follower(before), has_follower(after))
     was_alone = model.flocks_beside(before.glen, before.horse).is_empty()
     expect news.contains("starts to follow") == (has and not had)
     expect news.contains("come to your call") == (was_alone and action is :bleat)
     expect news.contains("let go") == (had and action is :bleat)
     expect news.contains("chased") == (action is :chase(_))
     expect news.contains("left behind") == (had and not has and action is :gallop(_))
-    if action is :gallop(_) { expect news.starts_with(of_gallop(before, night)) }
+    if action is :gallop(_) { expect news.starts_with(of_gallop(before, after)) }
     expect fits(news)
   }
 }

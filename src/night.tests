@@ -1,7 +1,7 @@
 import crc
 import ./model
 import ./news
-import ./players { Player }
+import ./players { Player, Step }
 import ./samples { kirk, mill, rider, small_glen }
 
 fn night_at(horse: Junction, take villagers: List<Villager>) -> Night {
@@ -170,26 +170,22 @@ fn check_newcomer(night: Night, slot: Size) {
 }
 
 test "a whole night of random actions follows the plain model, and ends" (seed: u32) {
-  player = each(Player.all)
-  var night = Night.new(seed), rng = random.stream(seed, 1)
-  while night.minute < 150 {
-    expect not night.is_over()
-    before = copy night
-    action = player.choose(night, edit rng)
-    refusal = model.refusal(night.glen, night.horse, action)
-    night.act(action) catch obstacle {
-      expect refusal == obstacle and night.glen == before.glen and night.minute == before.minute
+  steps = each(Player.aimless, :keen).steps(seed)
+  for step in steps {
+    Step { before, action, refusal, after } = step
+    expect before.minute < 150 and refusal == model.refusal(before.glen, before.horse, action)
+    if refusal is not none {
+      expect after.glen == before.glen and after.minute == before.minute
       continue
     }
 
-    expect refusal is none
-    check_horse(before, action, night)
-    check_glen(before, action, night)
-    check_flocks(night)
-    check_villagers(before, night)
+    check_horse(before, action, after)
+    check_glen(before, action, after)
+    check_flocks(after)
+    check_villagers(before, after)
   }
 
-  expect night.is_over()
+  expect steps.last() is some(last) and last.after.minute >= 150
 }
 
 fn villagers_at_dusk(number: Int) -> List<Text> {
@@ -256,7 +252,7 @@ fn villagers_by_dusks_gates(take night: Night, dusk: Glen, action: Action) -> Li
 test "however the gates stand, each newcomer has a fair chance, and a kick's news is true" (
   seed: u32,
 ) {
-  var rng = random.stream(seed, 1)
+  var rng = random.new(seed)
   var night = Night.new(rng.choice(fragile_nights + [Int(seed)]) else panic("there are nights"))
   dusk = copy night.glen
   for edit lane in night.glen.lanes {
@@ -264,19 +260,17 @@ test "however the gates stand, each newcomer has a fair chance, and a kick's new
   }
 
   var falls_short = model.gates_fall_short(night.glen)
-  while not night.is_over() {
-    before = copy night
-    action = Player.keen.choose(night, edit rng)
-    night.act(action) catch _ { continue }
+  for step in Player.keen.play_until_dawn(night, rng) {
+    Step { before, action, after, refusal: none } = step else continue
     if action is :kick_gate {
-      falls_short = model.gates_fall_short(night.glen)
-      expect news.of_action(action, before, night).contains("Few folk") == falls_short
+      falls_short = model.gates_fall_short(after.glen)
+      expect news.of_action(action, before, after).contains("Few folk") == falls_short
     }
 
     for slot, was in before.villagers {
       if was.status is not :gone(_) { continue }
-      newcomer = night.villagers[slot]
-      expect model.has_fair_chance(if falls_short { dusk } else { night.glen }, newcomer)
+      newcomer = after.villagers[slot]
+      expect model.has_fair_chance(if falls_short { dusk } else { after.glen }, newcomer)
       if falls_short and villagers_by_dusks_gates(before, dusk, action) is some(expected) {
         expect newcomer == expected[slot]
       }

@@ -79,13 +79,13 @@ fn check_colors(app: App) {
 }
 
 test "forecasts, villagers, routes and the horse have their colors all night long" (seed: u32) {
-  var app = App.new(seed), rng = random.stream(seed, 1)
-  while not app.night.is_over() {
+  var app = App.new(seed), rng = random.new(seed)
+  for step in Player.keen.steps(seed) {
     if rng.chance(0.3) { app.trace_next() }
 
     // Spray may cover anything near the loch.
     while app.spray_age is not none { app.spread_spray() }
     check_colors(app)
-    app.act(Player.keen.choose(app.night, edit rng))
+    app.act(step.action)
   }
 }

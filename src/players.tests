@@ -1,4 +1,4 @@
-// Chooses the actions of a test that plays a whole night.
+// Plays whole nights at random, for tests that check every step of one.
 import random { Rng }
 import ./glen { Mood, Obstacle }
 import ./grid { Direction }
@@ -7,10 +7,43 @@ import ./night { Action, Night }
 
 // An aimless player seldom has a rider for long. A keen one fetches villagers and makes for the
 // loch, but still takes some random actions, including ones that are refused. Both often work a
-// flock that's beside them or within earshot.
-pub type Player = aimless | keen
+// flock that's beside them or within earshot. A galloping one only takes random turns, and grazes
+// when a flock is in the way.
+pub type Player = aimless | keen | galloping
 
-pub fn Player.choose(self, night: Night, edit rng: Rng) -> Action {
+// An action that a player tried, and why it was refused, if it was.
+pub data Step { before: Night, action: Action, refusal: Obstacle?, after: Night }
+
+pub fn Player.play_until_dawn(self, take night: Night, take rng: Rng) -> List<Step> {
+  var steps = List<Step>()
+  while not night.is_over() {
+    before = copy night
+    action = @choose(night, edit rng)
+    var refusal: Obstacle? = none
+    night.act(action) catch obstacle { refusal = obstacle }
+    steps.push(Step { before, action, refusal, after: night })
+  }
+
+  steps
+}
+
+// Each step that this player takes on a night. Its number seeds their choices too.
+pub fn Player.steps(self, number: Int) -> List<Step> {
+  @play_until_dawn(Night.new(number), random.stream(number, 1))
+}
+
+// A keen player's night at dusk and after each step, so the last is at dawn.
+pub fn dusk_to_dawn(number: Int) -> List<Night> {
+  steps = Player.keen.steps(number)
+  [steps[0].before] + steps.map(step => step.after)
+}
+
+fn Player.choose(self, night: Night, edit rng: Rng) -> Action {
+  if self is :galloping {
+    gallop = Action.gallop(Direction.all[rng.below(4)])
+    return if model.refusal(night.glen, night.horse, gallop) == :flock { :graze } else { gallop }
+  }
+
   is_near_flock = not model.hearing_junctions(night.glen, night.horse).is_empty()
   if rng.chance(if is_near_flock { 0.3 } else { 0.02 }) {
     return if rng.chance(0.4) { :bleat } else { :chase(Direction.all[rng.below(4)]) }
@@ -52,24 +85,21 @@ fn goal(night: Night) -> Int {
 }
 
 test "a keen player scores, so the tests that use one reach splashes" {
-  var night = Night.new(each(1..=3)), rng = random.new(1)
-  while not night.is_over() {
-    night.act(Player.keen.choose(night, edit rng)) catch _ {}
-  }
-
-  expect night.score > 0
+  steps = Player.keen.play_until_dawn(Night.new(each(1..=3)), random.new(1))
+  expect steps.last() is some(last) and last.after.score > 0
 }
 
 test "a keen player meets every obstacle, calls flocks, and sees every change of mood" {
   var obstacles = Set<Obstacle>(), changes = Set<(Mood, Mood)>(), calls = 0
   for number in 1..=30 {
-    var night = Night.new(number), rng = random.new(number)
-    while not night.is_over() {
-      before = copy night.glen.flocks
-      was_alone = model.flocks_beside(night.glen, night.horse).is_empty()
-      night.act(Player.keen.choose(night, edit rng)) catch obstacle { obstacles.add(obstacle) }
-      if was_alone and night.glen.follower() is not none { calls += 1 }
-      for index, flock in night.glen.flocks { changes.add((before[index].mood, flock.mood)) }
+    for step in Player.keen.play_until_dawn(Night.new(number), random.new(number)) {
+      Step { before, refusal, after, .. } = step
+      if refusal is some(obstacle) { obstacles.add(obstacle) }
+      was_alone = model.flocks_beside(before.glen, before.horse).is_empty()
+      if was_alone and after.glen.follower() is not none { calls += 1 }
+      for index, was in before.glen.flocks {
+        changes.add((was.mood, after.glen.flocks[index].mood))
+      }
     }
   }
 

@@ -1,6 +1,5 @@
-import random
 import ./model
-import ./players { Player }
+import ./players { Player, Step, dusk_to_dawn }
 import ./screens { forecast_cell }
 
 pub fn rows(night: Night) -> List<Text> {
@@ -22,18 +21,11 @@ test "the roster shows each villager's limit, and what each turn would do to a r
 }
 
 test "what the screen forecasts is what happens" (seed: u32) {
-  var night = Night.new(seed), player = random.stream(seed, 1)
-  while not night.is_over() {
-    direction = Direction.all[player.below(4)]
-    before = copy night
-    night.act(:gallop(direction)) catch obstacle {
-      if obstacle is :flock { night.act(:graze) }
-      continue
-    }
-
+  for step in Player.galloping.steps(seed) {
+    Step { before, action: :gallop(direction), after, refusal: none } = step else continue
     for slot, was in before.villagers {
       if was.status is not :aboard { continue }
-      now = night.villagers[slot]
+      now = after.villagers[slot]
       happened: Text = match now.status {
         :gone(:ducked) => "SPLASH"
         :gone(:delivered) => "arrives"
@@ -113,13 +105,7 @@ fn plain_forecast(night: Night, rider: Villager, direction: Direction) -> Text {
 }
 
 test "every cell of the table agrees with the plain model, from dusk to dawn" (seed: u32) {
-  var night = Night.new(seed), rng = random.stream(seed, 1)
-  while not night.is_over() {
-    expect rows(night) == plain_rows(night)
-    night.act(Player.keen.choose(night, edit rng)) catch _ {}
-  }
-
-  expect rows(night) == plain_rows(night)
+  for night in dusk_to_dawn(seed) { expect rows(night) == plain_rows(night) }
 }
 
 test "a flock lengthens a villager's distance, and it's ? once no route is open" {

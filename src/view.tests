@@ -2,11 +2,11 @@
 import crc
 import random
 import extra/tui { Frame, Mods }
-import ./games { Game, grazing, play }
+import ./games { Game, grazing, play, screens_of_random_keys }
 import ./grid { Direction }
 import ./model
 import ./night { Night }
-import ./players { Player }
+import ./players { Player, Step }
 import ./screens { Screen, trimmed_lines }
 
 test "a rider names a destination, and a splash scores" {
@@ -355,10 +355,8 @@ test "a splash throws up spray, which settles by itself" {
 }
 
 test "nothing on the screen is cut short, all night long" (seed: u32) {
-  var game = play(seed), player = random.stream(seed, 1)
-  while not game.night().is_over() {
-    game.type_keys(["w", "a", "s", "d", " ", "g", "b", "c", "\t"][player.below(9)])
-    expect not game.shows("…")
+  for screen in screens_of_random_keys(seed, ["w", "a", "s", "d", " ", "g", "b", "c", "\t"]) {
+    expect not screen.text.contains("…")
   }
 }
 
@@ -401,16 +399,16 @@ fn check_board(screen: Screen, night: Night, traced: Size?) {
 }
 
 test "each key does its action, and the screen keeps up, all night long" (seed: u32) {
-  var game = play(seed)
-  var night = Night.new(seed), rng = random.stream(seed, 1), tabs = 0
-  while not night.is_over() {
+  var game = play(seed), rng = random.new(seed), tabs = 0
+  steps = Player.keen.steps(seed)
+  for step in steps {
+    Step { before: night, action, .. } = step
     if rng.chance(0.2) {
       game.type_keys("\t")
       tabs += 1
     }
 
     check_board(game.screen(), night, traced_after(tabs))
-    action = Player.keen.choose(night, edit rng)
     var keys = rng.choice(keys_for(action)) else panic("each action has a key")
 
     // With no flock beside the horse, c doesn't ask which way.
@@ -418,23 +416,24 @@ test "each key does its action, and the screen keeps up, all night long" (seed: 
       keys = "c"
     }
 
-    night.act(action) catch _ {}
     game.type_keys(keys)
     while game.shows("°") { game.wait(spray_frame_time) }
   }
 
-  expect game.shows("Night {seed}: you ducked {night.score} villager")
-  expect game.shows(plain_caption(night, traced_after(tabs)))
+  dawn = steps[steps.size - 1].after
+  expect game.shows("Night {seed}: you ducked {dawn.score} villager")
+  expect game.shows(plain_caption(dawn, traced_after(tabs)))
 }
 
 // A checksum of every screen of a night of random keys, apart from the bottom line, the length that
 // a flock shows, and the table's columns for turns at dawn.
 fn checksum_of_night(number: u32) -> Int {
-  var game = play(number), rng = random.stream(number, 1), checksum: u32 = 0
-  while not game.night().is_over() {
-    game.type_keys(["w", "a", "s", "d", " ", "g", "\t"][rng.below(7)])
-    screen = if game.night().is_over() { game.screen().without_turns() } else { game.screen() }
-    text = screen.above_bottom_line().join("\n")
+  shown = screens_of_random_keys(number, ["w", "a", "s", "d", " ", "g", "\t"])
+  var checksum: u32 = 0
+  for index, screen in shown {
+    is_dawn = index == shown.size - 1
+    recorded = if is_dawn { screen.without_turns() } else { screen }
+    text = recorded.above_bottom_line().join("\n")
     checksum = crc.crc32(checksum, text.replace("ba2", "baa").replace("ba3", "baa"))
   }
 
