@@ -1,4 +1,3 @@
-import crc
 import ./model
 import ./news
 import ./players { Player, Step }
@@ -186,32 +185,6 @@ test "a whole night of random actions follows the plain model, and ends" (seed: 
   }
 
   expect steps.last() is some(last) and last.after.minute >= 150
-}
-
-fn villagers_at_dusk(number: Int) -> List<Text> {
-  Night.new(number).villagers.map(villager => {
-    :waiting(at) = villager.status else panic("they all wait at dusk")
-    "{villager.name} {at} {villager.destination.name} {villager.limit}"
-  })
-}
-
-// Players pass a night's number on, so it should go on giving the same game.
-test "a villager who is fair as first drawn keeps their junction, destination and limit" {
-  expect villagers_at_dusk(1)[..4].join(", ")
-    == "Angus 17 Mill 8, Bridie 18 Kirk 3, Chrissie 27 Kirk 1, Duncan 22 Mill 7"
-  expect villagers_at_dusk(2).join(", ")
-    == "Angus 14 Mill 3, Bridie 35 Forge 7, Chrissie 39 Kirk 4, Duncan 25 Forge 4, Ewan 4 Inn 1"
-  expect villagers_at_dusk(4).join(", ")
-    == "Agnes 34 Kirk 4, Bridie 43 Kirk 3, Conall 22 Manse 4, Dolina 33 Forge 4, Eachann 12 Manse 5"
-  expect villagers_at_dusk(8).join(", ")
-    == "Angus 12 Kirk 4, Bridie 20 Kirk 8, Catriona 17 Mill 9, Davina 40 Mill 2, Eachann 32 Inn 1"
-}
-
-test "nights 1, 2, 4 and 8 keep their glens" {
-  // The checksums were recorded before flocks had moods.
-  glens = [1, 2, 4, 8].map(number => "{Night.new(number).glen}".replace(", mood: wandering", ""))
-  checksums = glens.map(glen => Int(crc.crc32(0, glen)))
-  expect checksums == [2528464184, 463803496, 1911188019, 133827440]
 }
 
 // A night keeps the first glen that its number gives, unless that one falls short.

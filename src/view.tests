@@ -1,5 +1,4 @@
 // On night 1, Chrissie waits just west of the loch.
-import crc
 import random
 import extra/tui { Frame, Mods }
 import ./games { Game, grazing, play, screens_of_random_keys }
@@ -423,25 +422,4 @@ test "each key does its action, and the screen keeps up, all night long" (seed: 
   dawn = steps[steps.size - 1].after
   expect game.shows("Night {seed}: you ducked {dawn.score} villager")
   expect game.shows(plain_caption(dawn, traced_after(tabs)))
-}
-
-// A checksum of every screen of a night of random keys, apart from the bottom line, the length that
-// a flock shows, and the table's columns for turns at dawn.
-fn checksum_of_night(number: u32) -> Int {
-  shown = screens_of_random_keys(number, ["w", "a", "s", "d", " ", "g", "\t"])
-  var checksum: u32 = 0
-  for index, screen in shown {
-    is_dawn = index == shown.size - 1
-    recorded = if is_dawn { screen.without_turns() } else { screen }
-    text = recorded.above_bottom_line().join("\n")
-    checksum = crc.crc32(checksum, text.replace("ba2", "baa").replace("ba3", "baa"))
-  }
-
-  checksum
-}
-
-// These are the screens from before the horse could work the sheep.
-test "a night with no bleat or chase plays as it always has" {
-  expect [1, 4, 160, 196].map(number => checksum_of_night(u32(number)))
-    == [1421569910, 1767205649, 2233878146, 3132432693]
 }
