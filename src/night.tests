@@ -1,5 +1,5 @@
+import ./glen { Gate }
 import ./model
-import ./news
 import ./players { Player, Step }
 import ./samples { kirk, mill, rider, small_glen }
 
@@ -14,6 +14,12 @@ fn night_at(horse: Junction, take villagers: List<Villager>) -> Night {
   }
 
   Night { glen: small_glen(), horse, villagers, rng: random.new(1), dusk: small_glen() }
+}
+
+// Sets a lane's gate with no kick, if it has one. Only this module's tests may change a night, so
+// newcomers.tests goes through this.
+pub fn set_gate(edit night: Night, lane: Size, gate: Gate) {
+  if night.glen.lanes[lane].gate is not none { night.glen.lanes[lane].gate = gate }
 }
 
 test "a splash scores one for each rider who is still aboard" {
@@ -185,79 +191,4 @@ test "a whole night of random actions follows the plain model, and ends" (seed: 
   }
 
   expect steps.last() is some(last) and last.after.minute >= 150
-}
-
-// A night keeps the first glen that its number gives, unless that one falls short.
-fn check_dusk(number: Int) {
-  var rng = random.new(number)
-  (first, night) = (landscape.generate(edit rng), Night.new(number))
-  expect model.waiting_spots(night.glen).size == 38 and model.fair_spots(night.glen) >= 19
-  expect night.glen == first or model.fair_spots(first) < 19
-  expect Night.new(number).glen == night.glen
-  for villager in night.villagers {
-    expect model.limit_needed(night.glen, villager) is some(needed) and needed <= 11
-  }
-}
-
-test "night 183's glen isn't hopeless, and is the same each time" { check_dusk(183) }
-
-test "a glen with 18 fair junctions of 38 is replaced, and one with 19 is kept" {
-  (number, spots) = each((3457, 18), (11386, 19))
-  var rng = random.new(number)
-  expect model.fair_spots(landscape.generate(edit rng)) == spots
-  check_dusk(number)
-}
-
-test "at dusk, at least half of the junctions have a fair destination" (seed: u32) {
-  check_dusk(seed)
-}
-
-// Only about one night in 200 has gates that can fall short, so random ones would seldom do.
-const fragile_nights: List<Int> = [16, 307, 549, 652, 1996, 2414, 41782, 42964]
-
-// The villagers whom this action would have brought out, if the gates had stood as at dusk.
-fn villagers_by_dusks_gates(take night: Night, dusk: Glen, action: Action) -> List<Villager>? {
-  night.glen.lanes = dusk.lanes
-  night.act(if action is :kick_gate { :graze } else { action }) catch _ { return none }
-  night.villagers
-}
-
-test "however the gates stand, each newcomer has a fair chance, and a kick's news is true" (
-  seed: u32,
-) {
-  var rng = random.new(seed)
-  var night = Night.new(rng.choice(fragile_nights + [Int(seed)]) else panic("there are nights"))
-  dusk = copy night.glen
-  for edit lane in night.glen.lanes {
-    if lane.gate is not none and rng.chance(0.8) { lane.gate = :shut }
-  }
-
-  var falls_short = model.gates_fall_short(night.glen)
-  for step in Player.keen.play_until_dawn(night, rng) {
-    Step { before, action, after, refusal: none } = step else continue
-    if action is :kick_gate {
-      falls_short = model.gates_fall_short(after.glen)
-      expect news.of_action(action, before, after).contains("Few folk") == falls_short
-    }
-
-    for slot, was in before.villagers {
-      if was.status is not :gone(_) { continue }
-      newcomer = after.villagers[slot]
-      expect model.has_fair_chance(if falls_short { dusk } else { after.glen }, newcomer)
-      if falls_short and villagers_by_dusks_gates(before, dusk, action) is some(expected) {
-        expect newcomer == expected[slot]
-      }
-    }
-  }
-}
-
-test "the gates fall short with 18 fair junctions of 38, and not with 19" {
-  (number, spots) = each((652, 18), (1996, 19))
-  var night = Night.new(number)
-  for edit lane in night.glen.lanes {
-    if lane.gate is not none { lane.gate = :shut }
-  }
-
-  expect model.fair_spots(night.glen) == spots
-  expect news.of_action(:kick_gate, night, night).contains("Few folk") == (spots == 18)
 }

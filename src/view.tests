@@ -32,51 +32,6 @@ test "the news says why a key did nothing" {
   expect play(1, "sdd ").shows("The gate swings.")
 }
 
-const gate_swings = "The gate swings. It must have been the wind."
-const gate_warning = "The gate swings. Few folk can be ducked while the gates stand so."
-
-test "a kick that leaves the gates falling short brings a warning, and any other doesn't" {
-  expect model.fair_spots(play(16, "aa ").night().glen) == 5
-  expect play(16, "aa ").shows(gate_warning)
-  expect play(16, "aa  ").shows(gate_swings)
-  expect play(1, "sdd ").shows(gate_swings)
-}
-
-test "while night 16's gate is shut, Calum comes out just as he would if it were open" {
-  game = play(16, "aa ddg")
-  calum = game.night().villagers[2]
-  expect calum.name == "Calum" and calum.status == :waiting(18) and game.shows("Dawn in 140")
-  expect calum.destination.name == "Manse" and calum.limit == 9
-  expect calum == play(16, "aagddg").night().villagers[2]
-
-  // The map and the table still go by the gates as they stand.
-  expect game.shows("•──[X]───•───3────•═══") and game.shows("Ewan       Manse 15")
-}
-
-test "once night 16's gate is open again, Catriona comes out as she always did" {
-  catriona = play(16, "aa  ddg").night().villagers[2]
-  expect catriona.name == "Catriona" and catriona.status == :waiting(4)
-  expect catriona.destination.name == "Croft" and catriona.limit == 9
-}
-
-test "on night 42964, both kicks bring a warning, and no newcomer after them is hopeless" {
-  keys = "swswsaaw w swwsssddaadwds"
-  dusk = Night.new(42964).glen
-  var newcomers = 0
-  for typed in keys.find_or_end(' ')..keys.size {
-    (before, after) = (play(42964, keys[..typed]).night(), play(42964, keys[..typed + 1]).night())
-    for slot, now in after.villagers {
-      if before.villagers[slot].status is :gone(_) and now.status is :waiting(_) {
-        expect model.limit_needed(dusk, now) is some(need) and need <= 11 and now.limit >= need - 2
-        newcomers += 1
-      }
-    }
-  }
-
-  expect newcomers > 0
-  expect play(42964, each("swswsaaw ", "swswsaaw w ")).shows(gate_warning)
-}
-
 test "nothing moves after dawn" {
   expect play(1, grazing(150) + "ad").screen() == play(1, grazing(150)).screen()
 }
