@@ -24,6 +24,14 @@ pub fn Game.new(take app: App, keys: Str = "", size: (Int, Int) = (80, 24)) -> G
 // The keys that let this many minutes pass.
 pub fn grazing(minutes: Size) -> Text { "g".repeat(minutes) }
 
+// The keys that a test tries when it has to try them all.
+pub fn keyboard() -> List<Key> {
+  var keys: List<Key> = [:enter, :tab, :backspace, :escape, :up, :down, :left, :right]
+  keys.extend([:home, :end, :page_up, :page_down, :insert, :delete, :function(1), :char('é')])
+  for code in 32..127 { keys.push(:char(Char(u8(code)))) }
+  keys
+}
+
 // The screen after each key of a night on which these are typed at random. The last is at dawn.
 pub fn screens_of_random_keys(number: u32, keys: [Str]) -> List<Screen> {
   var game = play(number), rng = random.stream(number, 1), seen = List<Screen>()

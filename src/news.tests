@@ -1,4 +1,5 @@
 import extra/term_ui as ui
+import ./games { play }
 import ./model
 import ./players { Player, Step }
 import ./samples { kirk, rider }
@@ -8,6 +9,13 @@ fn listed(names: [Str]) -> Text { names_of(names.map(name => rider(name, kirk(),
 expect listed(["Ailsa"]) == "Ailsa"
 expect listed(["Ailsa", "Blair"]) == "Ailsa and Blair"
 expect listed(["Ailsa", "Blair", "Calum"]) == "Ailsa, Blair and Calum"
+
+test "the news says why a key did nothing" {
+  expect play(1, "w").shows("There's no lane that way.")
+  expect play(1, " ").shows("There's no gate here to kick.")
+  expect play(1, "sddd").shows("That gate is shut.")
+  expect play(1, "sdd ").shows("The gate swings.")
+}
 
 // Whether one sentence of the news names this villager and has these words.
 fn tells(news: Str, villager: Villager, words: Str) -> Bool {

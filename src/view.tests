@@ -1,8 +1,7 @@
+// The board and its keys. The rest of the view is in questions.tests, dawn.tests and help.tests.
 // On night 1, Chrissie waits just west of the loch.
 import random
-import extra/tui { Frame, Mods }
-import ./games { Game, grazing, play, screens_of_random_keys }
-import ./grid { Direction }
+import ./games { Game, grazing, keyboard, play, screens_of_random_keys }
 import ./model
 import ./night { Night }
 import ./players { Player, Step }
@@ -23,46 +22,6 @@ test "the arrows, WASD and HJKL all steer" {
 test "a doubtful rider hops off" {
   expect play(1, "as").shows("Chrissie smelled pondweed and hopped off.")
   expect play(1, "aswd").shows("Ducked 0")
-}
-
-test "the news says why a key did nothing" {
-  expect play(1, "w").shows("There's no lane that way.")
-  expect play(1, " ").shows("There's no gate here to kick.")
-  expect play(1, "sddd").shows("That gate is shut.")
-  expect play(1, "sdd ").shows("The gate swings.")
-}
-
-test "nothing moves after dawn" {
-  expect play(1, grazing(150) + "ad").screen() == play(1, grazing(150)).screen()
-}
-
-test "dawn brings the score, and r plays the same night again" {
-  whole_night = "ad" + grazing(148)
-  expect play(1, whole_night).shows("Night 1: you ducked 1 villager.")
-  expect play(1, whole_night).shows("damp stockings")
-  expect play(1, whole_night + "r").screen() == play(1).screen()
-  expect play(1, whole_night + "n").shows("Ducked 0   Sheep move in 5   Dawn in 150 min")
-}
-
-test "at dawn, the bottom line offers n, r and q, and no other key" {
-  expect play(1, grazing(150)).screen().bottom_line() == "n new night   r same night   q quit"
-}
-
-test "at dawn, the table has no direction headings and no forecasts" {
-  last_minute = play(1, "a" + grazing(148)).screen()
-  expect last_minute.villager_row(2).ends_with("+0       +2 off!  SPLASH")
-
-  at_dawn = play(1, "a" + grazing(149)).screen()
-  expect at_dawn.table()[0] == "Villager   Bound for   Suspicion/limit"
-  expect at_dawn.villager_row(2)
-    == "♞ Chrissie   Kirk  13    0/1 ○            still aboard, and dry"
-  for (slot, initial) in [(0, "A"), (1, "B"), (3, "D"), (4, "E")] {
-    expect at_dawn.villager_row(slot).ends_with("waiting at ({initial})")
-  }
-}
-
-test "a night can't be thrown away by a stray key" {
-  expect play(1, "ad" + each("n", "r")).screen() == play(1, "ad").screen()
 }
 
 test "Tab shows the route that each villager expects, and then none" {
@@ -91,162 +50,11 @@ test "no dialog hides whose route the map shows" {
   expect game.shows("Angus's route to the Mill")
 }
 
-test "the longest caption fits beside the keys at dawn" {
-  expect play(73, "\t\t\t" + grazing(150)).screen().bottom_line()
-    == "n new night   r same night   q quit    Catriona has no open route to the Forge"
-}
-
-test "the help fits on the screen, and the game waits behind it" {
-  expect play(1, "?").shows("Press Enter") and not play(1, "?").shows("…")
-  expect play(1, "a?dg" + each("\r", " ", "?")).screen() == play(1, "a").screen()
-}
-
-test "the help explains the keys and symbols for working the sheep, and what they're good for" {
-  expect play(1, "?").shows(
-    each(
-      "b      bleat: lead a flock, or let it go",
-      "       (flocks hear it one gallop away)",
-      "c ←↑↓→ chase a flock beside you that way",
-      "BAA→   a flock, following you",
-      "zzz→   a chased flock, dozing",
-      "Lead or chase a flock to close a rider's best route.",
-    )
-  )
-}
-
-test "the help explains the number in a flock" {
-  expect play(1, "?").shows("ba3→   a flock, in a lane 3 long")
-}
-
 test "the game waits while the terminal is too small to show it" {
   var game = play(1, "ad", size: each((79, 24), (80, 23)))
   expect game.shows("80 by 24")
   game.resize((80, 24))
   expect game.screen() == play(1).screen()
-}
-
-test "q quits on a screen of any size" (columns: u8, rows: u8, shows_help: Bool) {
-  var app = App.new(1)
-  app.shows_help = shows_help
-  expect Game.new(app, "q", size: (Int(columns), Int(rows))).has_quit()
-}
-
-const quit_question = "Quit before dawn?"
-
-test "once the night has begun, q asks first, and a stray key only withdraws the question" {
-  expect play(1, "adq").shows(quit_question)
-  expect play(1, each("adqa", "adqaqq")).screen() == play(1, "ad").screen()
-}
-
-test "q asks on the help page too, and staying goes back to that page" {
-  expect play(1, "g?q").shows(quit_question)
-  expect play(1, "g?qn").screen() == play(1, "g?").screen()
-}
-
-test "q quits at once before the first action and at dawn, and in between it takes a y" {
-  // There's no lane to the north and no gate to kick, so those keys don't begin the night.
-  expect play(1, each("", "\t", "?", "w ", grazing(150)) + "q").has_quit()
-  under_way = each("g", "a?", grazing(149))
-  expect not play(1, under_way + "q").has_quit() and play(1, under_way + "qy").has_quit()
-}
-
-test "while the terminal is too small, q quits at once, and y can't answer an unseen question" {
-  var game = play(1, each("g", "g?", "gq"))
-  game.resize(each((79, 24), (80, 23), (0, 0)))
-  game.type_keys("y")
-  expect not game.has_quit()
-  game.type_keys("q")
-  expect game.has_quit()
-}
-
-fn keyboard() -> List<Key> {
-  var keys: List<Key> = [:enter, :tab, :backspace, :escape, :up, :down, :left, :right]
-  keys.extend([:home, :end, :page_up, :page_down, :insert, :delete, :function(1), :char('é')])
-  for code in 32..127 { keys.push(:char(Char(u8(code)))) }
-  keys
-}
-
-// Ctrl-C belongs to the event loop, so main.tests tries it.
-fn keys_but_ctrl_c(mods: Mods) -> List<Key> {
-  keyboard().filter(key => (key, mods) != (:char('c'), :ctrl))
-}
-
-test "no one key ends a night that's under way, and after q, any but y only withdraws it" {
-  under_way = play(1, each("a\t", "a?"))
-  (is_asked, mods) = (each(false, true), each(Mods.plain, :ctrl))
-  for key in keys_but_ctrl_c(mods) {
-    var game = copy under_way
-    if is_asked { game.type_keys("q") }
-    game.press(key, mods)
-    expect game.has_quit() == (is_asked and key == :char('y') and mods == :plain)
-    expect game.app.number == 1 and game.night().minute >= under_way.night().minute
-    if is_asked and not game.has_quit() { expect game.screen() == under_way.screen() }
-  }
-}
-
-test "asking to quit, and then staying, changes nothing all night long" (seed: u32) {
-  var game = play(seed), unasked = play(seed), rng = random.stream(seed, 1)
-  playing_keys = ["w", "a", "s", "d", " ", "g", "b", "ca", "cs", "\t", "?"]
-  answers = keyboard().filter(key => key != :char('y'))
-  while not game.night().is_over() {
-    if game.night().minute > 0 {
-      game.type_keys("q")
-      expect game.shows(quit_question)
-      game.press(answers[rng.below(answers.size)])
-    }
-
-    keys = List.filled_by(rng.below(20), _ => playing_keys[rng.below(playing_keys.size)]).join("")
-    game.type_keys(keys)
-    unasked.type_keys(keys)
-    expect game.screen() == unasked.screen()
-  }
-
-  expect not game.has_quit()
-}
-
-const chase_question = "Chase which way?"
-
-test "c asks on the bottom line, and leaves the rest of the screen in view" {
-  (before, asking) = (play(1, "sd\t").screen(), play(1, "sd\tc").screen())
-  expect asking.bottom_line().starts_with(chase_question)
-  expect asking.above_bottom_line() == before.above_bottom_line()
-}
-
-test "q only withdraws the chase's question, and then the gallop keys gallop again" {
-  expect play(1, "sdcq").screen() == play(1, "sd").screen() and play(1, "sdcq").shows("Dawn in 148")
-  expect play(1, "sdcqa").screen() == play(1, "sda").screen() and not play(1, "sdcq").has_quit()
-}
-
-test "each gallop key answers the chase's question, and any other key only withdraws it" {
-  (before, asking) = (play(1, "sd"), play(1, "sdc"))
-  mods = each(Mods.plain, :ctrl)
-  for key in keys_but_ctrl_c(mods) {
-    var game = copy asking, expected = copy before.app
-    if mods == :plain and way_of(key) is some(way) { expected.act(:chase(way)) }
-    game.press(key, mods)
-    expect game.screen() == Game.new(expected).screen()
-    expect not game.has_quit()
-  }
-}
-
-fn way_of(key: Key) -> Direction? {
-  match key {
-    :left | :char('a' | 'h') => :west
-    :up | :char('w' | 'k') => :north
-    :down | :char('s' | 'j') => :south
-    :right | :char('d' | 'l') => :east
-    else => none
-  }
-}
-
-test "the chase's question waits while the terminal is too small" {
-  var game = play(1, "sdc")
-  asking = game.screen()
-  game.resize((79, 24))
-  game.type_keys("d")
-  expect game.shows("80 by 24")
-  game.resize((80, 24))
-  expect game.screen() == asking
 }
 
 test "b and c do nothing behind the help page, or at dawn, even beside a flock" {
