@@ -13,6 +13,21 @@ test "dawn brings the score, and r plays the same night again" {
   expect play(1, whole_night + "n").shows("Ducked 0   Sheep move in 5   Dawn in 150 min")
 }
 
+test "the verdict on five duckings is better than the one on four" {
+  gallops = "dssadsaawwwdasadwd"
+  (four, five) = (play(4, gallops + grazing(129)), play(4, gallops + "dswa" + grazing(125)))
+  expect four.shows("you ducked 4 villagers") and four.shows("There's some talk of damp stockings.")
+  expect five.shows("you ducked 5 villagers")
+  expect five.shows("Every washing line in the glen is full.")
+}
+
+test "a splash in the last minute counts" {
+  game = play(1, "a" + grazing(148) + "d")
+  row = game.screen().villager_row(2)
+  expect row.starts_with("Chrissie") and row.ends_with("ducked!")
+  expect game.shows("Night 1: you ducked 1 villager.")
+}
+
 test "a night can't be thrown away by a stray key" {
   expect play(1, "ad" + each("n", "r")).screen() == play(1, "ad").screen()
 }

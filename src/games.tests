@@ -53,6 +53,11 @@ pub fn Game.press(edit self, key: Key, mods: Mods = :plain) {
   @draw()
 }
 
+pub fn Game.paste(edit self, text: Str) {
+  @session.send_event(:paste(text))
+  @draw()
+}
+
 pub fn Game.resize(edit self, size: (Int, Int)) {
   @session.resize(size)
   @draw()

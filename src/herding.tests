@@ -222,6 +222,11 @@ test "a chase that's refused says why, takes no time, and closes the question" {
   expect refusal(1, "sdba", "cw") == "Sheep won't go down to the loch."
 }
 
+test "a flock with nowhere to run isn't chased, and the news says so" {
+  expect refusal(118, "dw", "ca") == "That flock has nowhere to run."
+  expect play(118, "dwca").shows("Dawn in 148") and not play(118, "dwca").shows("which way")
+}
+
 test "a flock can't be driven out of a dead end, through a gate or into another flock" {
   flocks: List<Flock> = [
     Flock { from: 12, to: 13 },

@@ -153,3 +153,11 @@ test "a night's number has to be in range" {
   Env.arguments = ["--night", each("dark", "-1", "4294967296")]
   expect main() == 2
 }
+
+test "the first night and the last both play" {
+  number: u32 = each(0, 4294967295)
+  set_up_night(number, "\r")
+  Stdin.after(2s, "q")
+  expect main() == 0 and last_screen().contains("Dawn in 150")
+  expect printed_after_screen() == "Night {number}: you ducked 0 villagers.\n"
+}

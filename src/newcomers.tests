@@ -136,6 +136,14 @@ test "on night 42964, both kicks bring a warning, and no newcomer after them is 
   expect play(42964, each("swswsaaw ", "swswsaaw w ")).shows(gate_warning)
 }
 
+test "a kick that opens a gate still brings the warning, if the gates still fall short" {
+  game = play(42964, "swswsaaw w  ")
+  horse = game.night().horse
+  expect game.screen().lane(horse, model.step(horse, :east)) == "[ ]─"
+  expect model.gates_fall_short(game.night().glen)
+  expect game.screen().news() == gate_warning and game.shows("Dawn in 135")
+}
+
 // The villagers whom this action would have brought out, if the gates had stood as at dusk.
 fn villagers_by_dusks_gates(take night: Night, dusk: Glen, action: Action) -> List<Villager>? {
   for index, lane in dusk.lanes {

@@ -17,6 +17,28 @@ test "the news says why a key did nothing" {
   expect play(1, "sdd ").shows("The gate swings.")
 }
 
+test "a grumble goes by how near the rider is to their limit" {
+  (number, keys, meter, remark) = each(
+    (26, "dsda", "2/6", `Dougal: "It's a bonny way round to the Mill, I suppose."`),
+    (22, "aws", "6/9", `Catriona: "This is never the road to the Manse."`),
+    (66, "sd", "2/3", `Agnes: "Why is this horse's mane so wet?"`),
+  )
+  screen = play(u32(number), keys).screen()
+  expect screen.news() == remark
+  expect screen.table().any(row => row.contains(remark.cut(':').0) and row.contains(meter))
+}
+
+test "of two riders who doubt a turn, only the one who is nearer their limit speaks" {
+  (before, after) = (play(84, "sawa"), play(84, "sawad"))
+  for (slot, meter) in [(1, "2/5"), (2, "4/4")] {
+    expect not before.screen().villager_row(slot).contains(meter)
+    expect after.screen().villager_row(slot).contains(meter)
+  }
+
+  expect after.screen().news() == `Conall: "One more wrong turn and I'm walking."`
+  expect not after.shows("Bridie:")
+}
+
 // Whether one sentence of the news names this villager and has these words.
 fn tells(news: Str, villager: Villager, words: Str) -> Bool {
   news.split_in(ascii_set(".!")).any(part => part.contains(villager.name) and part.contains(words))

@@ -120,3 +120,11 @@ test "the chase's question waits while the terminal is too small" {
   game.resize((80, 24))
   expect game.screen() == asking
 }
+
+test "pasted text neither answers a question nor withdraws it" {
+  var quitting = play(1, "gq"), chasing = play(1, "sdc")
+  quitting.paste("y")
+  expect quitting.shows(quit_question) and not quitting.has_quit()
+  chasing.paste("d")
+  expect chasing.shows(chase_question) and chasing.shows("Dawn in 148")
+}
