@@ -29,7 +29,7 @@ A turn raises a rider's suspicion by the distance that it adds to their shortest
 
 A newcomer can be ducked for a suspicion of 11 at most, and their limit is at most 2 under what it takes. That's reckoned without the flocks, and as the gates stand when they come out, unless the gates fall short.
 
-The gates *fall short* while fewer than half of the 38 junctions where a villager can wait have a destination that needs 11 at most. After a kick that leaves them so, the news is "The gate swings. Few folk can be ducked while the gates stand so." Newcomers then come out just as they would if the gates stood as at dusk, so **such a newcomer may need more than 11 until you put the gates back.** Suspicion, routes and the table always go by the gates as they stand.
+A ducking that needs 11 at most is *within reach*. The gates *fall short* while fewer than half of the 38 junctions where a villager can wait have a ducking within reach. After a kick that leaves them so, the news is "The gate swings. Few folk can be ducked while the gates stand so." Newcomers then come out just as they would if the gates stood as at dusk, so **such a newcomer may need more than 11 until you put the gates back.** Suspicion, routes and the table always go by the gates as they stand.
 
 The table below the map says how far each rider has to go, and what each turn would do to them:
 
@@ -94,7 +94,7 @@ These hold on every night, whatever the player does, unless the game crashes.
 
 **A fair chance of a ducking** is only partly proved. It rests on the game's own reckoning of the suspicion that a ducking needs, and of the junctions where a villager can wait. Both are only tested.
 - Every newcomer needs 11 at most, and their limit is at most 2 under that need. That's by dusk's gates while the gates fall short, and otherwise by the gates as they stand when they come out.
-- The game would crash if no free junction allowed such a newcomer. One always does, given that there are 38 junctions where a villager can wait, which is only tested.
+- The game would crash if no vacant junction allowed such a newcomer. One always does, given that there are 38 junctions where a villager can wait, which is only tested.
 - Each glen passes a check before its night begins, and the game would crash if 100 in a row failed. About one in 160 does. The check is that its gates don't fall short. That it counts the junctions rightly, and asks for half, is only tested, at dusk and after a kick alike.
 
 ## What's only tested
@@ -110,7 +110,7 @@ The proofs stop at the rules. They say nothing of the keys or the screen.
 - That news of a flock fits beside the longest news of villagers.
 - That a night's number keeps its game. Four nights with no bleat or chase are compared with their recorded screens.
 - That the bottom line offers only keys that work, and that the table offers no turns at dawn.
-- That the game rightly reckons what a ducking needs, which junctions are free, and whether the gates fall short, and that it only replaces a glen whose gates do.
+- That the game rightly reckons what a ducking needs, which junctions are vacant, and whether the gates fall short, and that it only replaces a glen whose gates do.
 - That while the gates fall short, newcomers come out just as they would by dusk's gates, and that a kick's news warns of it just then.
 - That a glen has six places, three flocks, some gates and two ways into the loch.
 - That wandering flocks only turn around when they can't go on.

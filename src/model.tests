@@ -187,18 +187,18 @@ pub fn waiting_spots(glen: Glen) -> List<Junction> {
 }
 
 // Whether a villager who waits here could be given a destination that needs 11 at most.
-pub fn has_fair_destination(glen: Glen, at: Junction) -> Bool {
+pub fn has_ducking_within_reach(glen: Glen, at: Junction) -> Bool {
   glen.places.any(destination => {
     villager = Villager { name: "Ailsa", destination, limit: 9, status: :waiting(at) }
     limit_needed(glen, villager) is some(needed) and needed <= 11
   })
 }
 
-pub fn fair_spots(glen: Glen) -> Int {
-  waiting_spots(glen).count(at => has_fair_destination(glen, at))
+pub fn spots_within_reach(glen: Glen) -> Int {
+  waiting_spots(glen).count(at => has_ducking_within_reach(glen, at))
 }
 
-pub fn gates_fall_short(glen: Glen) -> Bool { fair_spots(glen) < 19 }
+pub fn gates_fall_short(glen: Glen) -> Bool { spots_within_reach(glen) < 19 }
 
 // Whether ducking a newcomer needs 11 at most, and their limit is from 2 under to 4 over that.
 pub fn has_fair_chance(glen: Glen, newcomer: Villager) -> Bool {

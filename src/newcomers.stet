@@ -28,44 +28,43 @@ const min_journey_steps = 3
 // Once this many are bound for one place, a newcomer prefers another.
 const full_party = 2
 
-// A ride that a newcomer might ask for. `needed` is the suspicion that a ducking would raise, or
-// none if the destination stands in the way of the loch.
-type Journey { start: Junction, destination: Place, needed: Int? }
+// A ride that a newcomer might ask for, and what ducking them on it needs.
+type Journey { start: Junction, destination: Place, need: Int? }
 
-// Whether a limit can come close enough to what a ducking needs.
-fn is_fair(needed: Int?) -> Bool {
-  // The claims about limits and glens rest on this, so it has one of its own.
-  claim result == (needed is some(need) and need <= 11)
+// A ducking is within reach if a limit can come close enough to what it needs.
+fn is_within_reach(need: Int?) -> Bool {
+  // The claims about limits and gates rest on this, so it has one of its own.
+  claim result == (need is some(suspicion) and suspicion <= 11)
 
-  needed is some(need) and need <= max_limit + max_shortfall
+  need is some(suspicion) and suspicion <= max_limit + max_shortfall
 }
 
-// Whether at least half of the junctions where a villager can wait have a fair journey.
-pub fn is_fair_glen(glen: Glen) -> Bool {
+// Whether fewer than half of the junctions where a villager can wait have a ducking within reach.
+pub fn gates_fall_short(glen: Glen) -> Bool {
   starts = waiting_spots(glen)
-  2 * starts.count(at => has_fair_journey(glen, at)) >= starts.size
+  2 * starts.count(at => has_ducking_within_reach(glen, at)) < starts.size
 }
 
 fn waiting_spots(glen: Glen) -> List<Junction> {
-  grid.junctions().filter(at => is_free(glen, [], at))
+  grid.junctions().filter(at => is_vacant(glen, [], at))
 }
 
-fn has_fair_journey(glen: Glen, at: Junction) -> Bool {
-  glen.places.any(place => is_fair(shore_detour(glen, at, place.at)))
+fn has_ducking_within_reach(glen: Glen, at: Junction) -> Bool {
+  glen.places.any(place => is_within_reach(ducking_need(glen, at, place.at)))
 }
 
-// The horse and five villagers can't take all of a fair glen's 19 fair junctions.
+// The horse and five villagers can't take all of the 19 junctions with a ducking within reach.
 proof fn has_room(glen: Glen, horse: Junction, others: [Villager]) {
-  require is_fair_glen(glen), waiting_spots(glen).size == 38, others.size <= 5
+  require not gates_fall_short(glen), waiting_spots(glen).size == 38, others.size <= 5
   claim any at in waiting_spots(glen) {
-    at != horse and is_free(glen, others, at) and has_fair_journey(glen, at)
+    at != horse and is_vacant(glen, others, at) and has_ducking_within_reach(glen, at)
   }
 
-  fair = waiting_spots(glen).filter(at => has_fair_journey(glen, at))
+  in_reach = waiting_spots(glen).filter(at => has_ducking_within_reach(glen, at))
   taken = others.map(other => if other.status is :waiting(at) { at } else { horse }) + [horse]
-  prove fair.size >= 19
-  prove fair.all_distinct(at => at)
-  if every at in fair { taken.has(at) } { pigeonhole(fair, at => at, taken) }
+  prove in_reach.size >= 19
+  prove in_reach.all_distinct(at => at)
+  if every at in in_reach { taken.has(at) } { pigeonhole(in_reach, at => at, taken) }
 }
 
 // Whether a villager is as they should be when they first come out.
@@ -85,13 +84,13 @@ pub spec fn is_clear(at: Junction, glen: Glen, horse: Junction) -> Bool {
 // is at most 2 under that.
 pub spec fn has_fair_chance(villager: Villager, glen: Glen) -> Bool {
   villager.status is :waiting(start)
-    and shore_detour(glen, start, villager.destination.at) is some(need)
+    and ducking_need(glen, start, villager.destination.at) is some(need)
     and need <= 11
     and villager.limit >= need - 2
 }
 
-// The newcomer waits at a junction where there's nothing and nobody else. The glen should be a fair
-// one, since this panics if no such junction has a fair journey.
+// The newcomer waits at a junction where there's nothing and nobody else. The gates shouldn't fall
+// short, since this panics if no such junction has a ducking within reach.
 pub fn make(
   slot: Size,
   glen: Glen,
@@ -104,50 +103,50 @@ pub fn make(
   claim every other in others { other.status != result.status }
   claim has_fair_chance(result, glen)
 
-  free = grid.junctions().filter(at => at != horse and is_free(glen, others, at))
+  vacant = grid.junctions().filter(at => at != horse and is_vacant(glen, others, at))
 
-  // No free junction is missed.
+  // No vacant junction is missed.
   prove every at: Junction {
-    if at != horse and is_free(glen, others, at) { grid.junctions()[at] == at and free.has(at) }
+    if at != horse and is_vacant(glen, others, at) { grid.junctions()[at] == at and vacant.has(at) }
   }
 
-  drawn = rng.choice(free) else panic("there are more junctions than villagers")
+  drawn = rng.choice(vacant) else panic("there are more junctions than villagers")
 
   // A ride is dull if it passes the loch anyway, and hopeless if it goes nowhere near. So aim for a
-  // middling detour, and set the limit close to it. A limit that falls short calls for a trick.
+  // middling need, and set the limit close to it. A limit that falls short calls for a trick.
   wanted = rng.between(2, 7)
   var journey =
     best_of(journeys(glen, [drawn]), drawn, wanted, others) else panic("a glen has places")
 
   // Other junctions are only tried when they have to be, so that a night's number keeps its game.
-  if not is_fair(journey.needed) {
-    fair = journeys(glen, free).filter(other => is_fair(other.needed))
+  if not is_within_reach(journey.need) {
+    in_reach = journeys(glen, vacant).filter(other => is_within_reach(other.need))
 
-    // No fair journey is missed.
-    prove every at in free {
+    // No journey within reach is missed.
+    prove every at in vacant {
       every place in glen.places {
-        if shore_detour(glen, at, place.at) returns need {
-          if is_fair(need) { not fair.is_empty() }
+        if ducking_need(glen, at, place.at) returns need {
+          if is_within_reach(need) { not in_reach.is_empty() }
         }
       }
     }
 
     // So the panic below can't be reached in a night's glen.
-    prove if is_fair_glen(glen) and waiting_spots(glen).size == 38 and others.size <= 5 {
-      not fair.is_empty()
+    prove if not gates_fall_short(glen) and waiting_spots(glen).size == 38 and others.size <= 5 {
+      not in_reach.is_empty()
     } by {
       has_room(glen, horse, others)
     }
 
     journey =
-      best_of(fair, drawn, wanted, others) else panic("a fair glen has fair junctions to spare")
+      best_of(in_reach, drawn, wanted, others) else panic("some vacant junction is within reach")
   }
 
-  needed = journey.needed else panic("a fair journey has a way to the loch")
+  need = journey.need else panic("a journey within reach has a way to the loch")
   Villager {
     name: rng.choice(names[slot]) else panic("each slot has names"),
     destination: journey.destination,
-    limit: (needed + rng.between(-max_shortfall, 4)).clamp(1, max_limit),
+    limit: (need + rng.between(-max_shortfall, 4)).clamp(1, max_limit),
     status: :waiting(journey.start),
   }
 }
@@ -160,7 +159,7 @@ spec fn is_journey(journey: Journey, glen: Glen, starts: [Junction]) -> Bool {
 fn journeys(glen: Glen, starts: [Junction]) -> List<Journey> {
   claim every journey in result { is_journey(journey, glen, starts) }
   claim every journey in result {
-    journey.needed == shore_detour(glen, journey.start, journey.destination.at)
+    journey.need == ducking_need(glen, journey.start, journey.destination.at)
   }
 
   claim every start in starts {
@@ -170,11 +169,11 @@ fn journeys(glen: Glen, starts: [Junction]) -> List<Journey> {
   }
 
   starts.flat_map(start => glen.places.map(destination => {
-    Journey { start, destination, needed: shore_detour(glen, start, destination.at) }
+    Journey { start, destination, need: ducking_need(glen, start, destination.at) }
   }))
 }
 
-// The journey that best suits a newcomer who would start at `drawn`, with a detour of `wanted`.
+// The journey that best suits a newcomer who would start at `drawn`, with a need of `wanted`.
 fn best_of(choices: [Journey], drawn: Junction, wanted: Int, others: [Villager]) -> Journey? {
   claim if result is some(best) { choices.has(best) } else { choices.is_empty() }
 
@@ -182,14 +181,15 @@ fn best_of(choices: [Journey], drawn: Junction, wanted: Int, others: [Villager])
     is_near = grid.steps_between(journey.start, journey.destination.at) < min_journey_steps
     is_popular = others.count(other => other.destination == journey.destination) >= full_party
     steps_away = grid.steps_between(drawn, journey.start)
-    mismatch = journey.needed.map(need => (need - wanted).abs()) else 0
-    (journey.needed is none, is_near, is_popular, steps_away, mismatch)
+    mismatch = journey.need.map(need => (need - wanted).abs()) else 0
+    (journey.need is none, is_near, is_popular, steps_away, mismatch)
   })
 }
 
-// How much longer a journey is by way of the loch's shore. The flocks will have moved on by then.
-// A rider gets down on reaching `to`, so this is none if there's no way round it to the shore.
-fn shore_detour(glen: Glen, from: Junction, to: Junction) -> Int? {
+// The least suspicion that a ducking would raise, which is how much longer the journey is by way of
+// the loch's shore. It leaves out the flocks, which will have moved on by then. A rider gets down
+// on reaching `to`, so this is none if there's no way round it to the shore.
+fn ducking_need(glen: Glen, from: Junction, to: Junction) -> Int? {
   open = Glen { ..glen, flocks: [] }.open_legs()
   way_round = open.filter(leg => leg.to != to)
   shores = open.filter(leg => leg.from == glen.loch).map(leg => leg.to)
@@ -206,7 +206,7 @@ fn furlongs(open: [Leg], from: Junction, to: Junction) -> Int {
   routes.distance(open, from, to) else panic("gates alone cut nowhere off")
 }
 
-fn is_free(glen: Glen, villagers: [Villager], at: Junction) -> Bool {
+fn is_vacant(glen: Glen, villagers: [Villager], at: Junction) -> Bool {
   at != glen.loch
     and glen.lanes.any(lane => lane.touches(at))
     and glen.places.all(place => place.at != at)

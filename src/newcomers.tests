@@ -7,9 +7,9 @@ import ./night { Action, Night, set_gate }
 import ./players { Player, Step }
 import ./samples { rider, small_glen }
 
-expect shore_detour(small_glen(), 11, 9) == 0
-expect shore_detour(small_glen(), 1, 2) == 2
-expect shore_detour(small_glen(), 12, 11) is none
+expect ducking_need(small_glen(), 11, 9) == 0
+expect ducking_need(small_glen(), 1, 2) == 2
+expect ducking_need(small_glen(), 12, 11) is none
 
 test "in any glen, many villagers can be ridden straight to the loch, and some can't" {
   var rng = random.new(each(1..=30)), easy = 0
@@ -52,7 +52,7 @@ fn waiting_at(at: Junction) -> Villager {
   Villager { ..rider("Blair", long_road().places[0], 1), status: :waiting(at) }
 }
 
-test "a newcomer finds the one free junction that needs 11 at most" {
+test "a newcomer finds the one vacant junction that needs 11 at most" {
   var rng = random.new(each(1..=20))
   expect make(0, long_road(), 4, [], edit rng).status == :waiting(3)
   expect make(0, long_road(), 5, [waiting_at(3)], edit rng).status == :waiting(4)
@@ -62,8 +62,8 @@ test "a newcomer finds the one free junction that needs 11 at most" {
 fn check_dusk(number: Int) {
   var rng = random.new(number)
   (first, night) = (landscape.generate(edit rng), Night.new(number))
-  expect model.waiting_spots(night.glen).size == 38 and model.fair_spots(night.glen) >= 19
-  expect night.glen == first or model.fair_spots(first) < 19
+  expect model.waiting_spots(night.glen).size == 38 and model.spots_within_reach(night.glen) >= 19
+  expect night.glen == first or model.spots_within_reach(first) < 19
   expect Night.new(number).glen == night.glen
   for villager in night.villagers {
     expect model.limit_needed(night.glen, villager) is some(needed) and needed <= 11
@@ -72,22 +72,22 @@ fn check_dusk(number: Int) {
 
 test "night 183's glen isn't hopeless, and is the same each time" { check_dusk(183) }
 
-test "a glen with 18 fair junctions of 38 is replaced, and one with 19 is kept" {
+test "a glen with a ducking within reach from 18 junctions is replaced, and one with 19 is kept" {
   (number, spots) = each((3457, 18), (11386, 19))
   var rng = random.new(number)
-  expect model.fair_spots(landscape.generate(edit rng)) == spots
+  expect model.spots_within_reach(landscape.generate(edit rng)) == spots
   check_dusk(number)
 }
 
-test "at dusk, at least half of the junctions have a fair destination" (seed: u32) {
+test "at dusk, at least half of the junctions have a ducking within reach" (seed: u32) {
   check_dusk(seed)
 }
 
-test "the gates fall short with 18 fair junctions of 38, and not with 19" {
+test "the gates fall short with a ducking within reach from 18 junctions, and not with 19" {
   (number, spots) = each((652, 18), (1996, 19))
   var night = Night.new(number)
   for lane in 0..night.glen.lanes.size { set_gate(edit night, lane, :shut) }
-  expect model.fair_spots(night.glen) == spots
+  expect model.spots_within_reach(night.glen) == spots
   expect news.of_action(:kick_gate, night, night).contains("Few folk") == (spots == 18)
 }
 
@@ -95,7 +95,7 @@ const gate_swings = "The gate swings. It must have been the wind."
 const gate_warning = "The gate swings. Few folk can be ducked while the gates stand so."
 
 test "a kick that leaves the gates falling short brings a warning, and any other doesn't" {
-  expect model.fair_spots(play(16, "aa ").night().glen) == 5
+  expect model.spots_within_reach(play(16, "aa ").night().glen) == 5
   expect play(16, "aa ").shows(gate_warning)
   expect play(16, "aa  ").shows(gate_swings)
   expect play(1, "sdd ").shows(gate_swings)

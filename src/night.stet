@@ -12,8 +12,8 @@ import ./villager { Villager }
 const minutes_till_dawn = 150
 const minutes_per_flock_move = 5
 
-// About one glen in 160 isn't fair, so no night comes near this. It lets us prove that making a
-// night ends.
+// The gates fall short in about one new glen in 160, so no night comes near this. It lets us prove
+// that making a night ends.
 const max_glens_tried = 100
 
 // A gallop takes a minute for each furlong, and the others take one minute.
@@ -70,13 +70,13 @@ spec fn is_content(villager: Villager) -> Bool {
 pub fn Night.new(seed: Int) -> Night {
   claim terminates
   claim result.score == 0 and result.minute == 0 and result.horse == result.glen.loch
-  claim newcomers.is_fair_glen(result.glen) and result.dusk == result.glen
+  claim not newcomers.gates_fall_short(result.glen) and result.dusk == result.glen
   claim result.villagers.size == 5
   claim every villager in result.villagers { newcomers.is_newcomer(villager, result.glen) }
   claim every villager in result.villagers { newcomers.has_fair_chance(villager, result.glen) }
 
   var rng = random.new(seed), villagers = List<Villager>()
-  glen = fair_glen(edit rng)
+  glen = glen_at_dusk(edit rng)
   for slot in 0..newcomers.slot_count {
     villagers.push(newcomers.make(slot, glen, glen.loch, villagers, edit rng))
   }
@@ -84,13 +84,14 @@ pub fn Night.new(seed: Int) -> Night {
   Night { horse: glen.loch, glen, villagers, rng, dusk: glen }
 }
 
-fn fair_glen(edit rng: Rng) -> Glen {
+// The first glen whose gates don't fall short.
+fn glen_at_dusk(edit rng: Rng) -> Glen {
   for _ in 0..max_glens_tried {
     glen = landscape.generate(edit rng)
-    if newcomers.is_fair_glen(glen) { return glen }
+    if not newcomers.gates_fall_short(glen) { return glen }
   }
 
-  panic("nearly every glen is fair")
+  panic("a new glen's gates seldom fall short")
 }
 
 pub fn Night.is_over(self) -> Bool {
@@ -111,8 +112,7 @@ pub fn Night.minutes_till_flocks_move(self) -> Size {
   minutes_per_flock_move - @minute % minutes_per_flock_move
 }
 
-// Whether, as the gates stand, fewer than half of the junctions have a fair journey.
-pub fn Night.gates_fall_short(self) -> Bool { not newcomers.is_fair_glen(@glen) }
+pub fn Night.gates_fall_short(self) -> Bool { newcomers.gates_fall_short(@glen) }
 
 // Returns none for a villager whose ride has ended.
 pub fn Night.whereabouts(self, villager: Villager) -> Junction? {
@@ -203,10 +203,10 @@ pub fn Night.act(edit self, action: Action) {
   claim if succeeds {
     every slot, villager in old @villagers {
       if villager.status is :gone(_) {
-        if newcomers.is_fair_glen(@glen) {
-          newcomers.has_fair_chance(@villagers[slot], @glen)
-        } else {
+        if newcomers.gates_fall_short(@glen) {
           newcomers.has_fair_chance(@villagers[slot], @dusk)
+        } else {
+          newcomers.has_fair_chance(@villagers[slot], @glen)
         }
       }
     }
