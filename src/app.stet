@@ -6,16 +6,20 @@ import ./night { Action, Night }
 // A night's number is its seed.
 pub type NightNumber = u32
 
+pub type Page = board | help
+
+// What's up, and so takes the keys. The question about quitting may be asked over either page, and
+// the chase's only on the board.
+pub type Showing = page(Page) | quit_question(Page) | chase_question
+
 pub type App {
   pub readonly number: NightNumber,
   pub readonly night: Night,
   pub readonly news: Text = news.dusk,
+  pub readonly showing: Showing = :page(:board),
 
   // The slot of the villager whose route the map shows.
   pub readonly traced: Size? = none,
-  pub shows_help: Bool = false,
-  pub asks_to_quit: Bool = false,
-  pub asks_which_way: Bool = false,
 
   // How many frames of a splash have been shown, while it lasts.
   pub readonly spray_age: Size? = none,
@@ -29,6 +33,20 @@ pub fn App.new(number: NightNumber) -> App { App { number, night: Night.new(numb
 pub fn App.summary(self) -> Text {
   "Night {@number}: you ducked {@night.score.with_noun("villager", "villagers")}."
 }
+
+// The page that's up, or that lies behind the question.
+pub fn App.page(self) -> Page {
+  match @showing {
+    :page(page) | :quit_question(page) => page
+    :chase_question => :board
+  }
+}
+
+pub fn App.turn_to(edit self, page: Page) { @showing = :page(page) }
+
+pub fn App.ask_to_quit(edit self) { @showing = :quit_question(@page()) }
+
+pub fn App.close_question(edit self) { @turn_to(@page()) }
 
 // Steps through the roster, and then to nobody.
 pub fn App.trace_next(edit self) {
@@ -54,7 +72,7 @@ pub fn App.begin_chase(edit self) {
   if herding.first_flock_beside(@night.glen, @night.horse) is none {
     @news = news.of_obstacle(:no_flock)
   } else {
-    @asks_which_way = true
+    @showing = :chase_question
   }
 }
 

@@ -34,7 +34,7 @@ fn run_on_screen(edit app: App) -> (ui.Ending, SignalKind?) {
 fn main() -> u8 {
   options = cli.read<Options>("horse") catch e { return cli.report(e) }
   var app = App.new(options.night else random_night())
-  app.shows_help = true
+  app.turn_to(:help)
   (ending, received) = run_on_screen(edit app) catch e {
     return io.report(1, "horse: can't use the terminal: {e}")
   }

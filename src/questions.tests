@@ -1,7 +1,7 @@
 // The two questions that the view asks: whether to quit, and which way to chase.
 import random
 import extra/tui { Key, Mods }
-import ./app { App }
+import ./app { App, Page }
 import ./games { Game, grazing, keyboard, play }
 import ./grid { Direction }
 
@@ -23,9 +23,9 @@ test "q asks on the help page too, and staying goes back to that page" {
   expect play(1, "g?qn").screen() == play(1, "g?").screen()
 }
 
-test "q quits on a screen of any size" (columns: u8, rows: u8, shows_help: Bool) {
+test "q quits on a screen of any size" (columns: u8, rows: u8, page: Page) {
   var app = App.new(1)
-  app.shows_help = shows_help
+  app.turn_to(page)
   expect Game.new(app, "q", size: (Int(columns), Int(rows))).has_quit()
 }
 

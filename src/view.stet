@@ -36,23 +36,47 @@ pub fn show(edit app: App) {
       if ui.is_pressed(:char('q')) { ui.quit() }
     } else {
       margins = (Size((columns - page_columns) / 2), Size((rows - page_rows) / 2))
-      ui.column(padding: margins, () => if app.shows_help {
-        help_page(edit app)
-      } else {
-        game_page(edit app)
+      ui.column(padding: margins, () => match app.page() {
+        :board => board_page(edit app)
+        :help => help.show()
       })
 
-      offer_to_quit(edit app)
+      match app.showing {
+        :page(:board) if app.night.is_over() => dawn_dialog(edit app)
+        :page(:board) => take_board_keys(edit app)
+        :page(:help) => take_help_keys(edit app)
+        :quit_question(_) => quit_dialog(edit app)
+        :chase_question => take_chase_answer(edit app)
+      }
     }
   })
 }
 
+fn take_board_keys(edit app: App) {
+  for (action, keys) in action_keys {
+    for key in keys {
+      if ui.is_pressed(key) { app.act(action) }
+    }
+  }
+
+  if ui.is_pressed(:char('c')) { app.begin_chase() }
+  if ui.is_pressed(:tab) { app.trace_next() }
+  if ui.is_pressed(:char('?')) { app.turn_to(:help) }
+  take_quit_key(edit app)
+}
+
+fn take_help_keys(edit app: App) {
+  for key in closing_keys {
+    if ui.is_pressed(key) { app.turn_to(:board) }
+  }
+
+  take_quit_key(edit app)
+}
+
 // q lies beside keys that are used in play, so it asks first if there's a night to lose.
-fn offer_to_quit(edit app: App) {
-  if app.asks_to_quit {
-    quit_dialog(edit app)
-  } else if ui.is_pressed(:char('q')) {
-    if app.night.is_under_way() { app.asks_to_quit = true } else { ui.quit() }
+fn take_quit_key(edit app: App) {
+  if ui.is_pressed(:char('q')) {
+    if app.night.is_under_way() { app.ask_to_quit() } else { ui.quit() }
   }
 }
 
@@ -60,39 +84,33 @@ fn quit_dialog(edit app: App) {
   ui.dialog("quit", "Quit before dawn?", () => {
     ui.label("This night won't be saved.", align: :center)
     ui.label(quit_hints, style: palette.strong, align: :center)
-    ui.intercept_keys(event => {
-      match event {
-        :key(:char('c'), :ctrl) => return false  // The event loop ends the game at Ctrl-C.
-        :key(:char('y'), :plain) => ui.quit()
-        :key(_, _) => app.asks_to_quit = false
-        else => return false
-      }
-
-      true
-    })
+    take_answer(key => if key == :char('y') { ui.quit() } else { app.close_question() })
   })
 }
 
-fn help_page(edit app: App) {
-  help.show()
-  for key in closing_keys {
-    if ui.is_pressed(key) { app.shows_help = false }
-  }
+fn take_chase_answer(edit app: App) {
+  take_answer(answer => {
+    app.close_question()
+    key = answer else return
+    for (action, keys) in action_keys {
+      if action is :gallop(way) and keys.has(key) { app.act(:chase(way)) }
+    }
+  })
 }
 
-fn game_page(edit app: App) {
-  ui.column(padding: (1, 0), () => board(app))
-  if app.night.is_over() {
-    dawn_dialog(edit app)
-  } else if app.asks_which_way {
-    take_chase_answer(edit app)
-  } else {
-    take_actions(edit app)
-  }
+// Gives the next key to a question. A key that's held with a modifier is no answer, so it's passed
+// as none. Ctrl-C is let through, because the event loop only ends the game if it gets that key.
+fn take_answer(handle: fn(Key?)) {
+  ui.intercept_keys(event => {
+    match event {
+      :key(:char('c'), :ctrl) => return false
+      :key(key, :plain) => handle(key)
+      :key(_, _) => handle(none)
+      else => return false
+    }
 
-  if app.spray_age is not none and ui.every("spray", spray_frame_time) { app.spread_spray() }
-  if ui.is_pressed(:tab) { app.trace_next() }
-  if ui.is_pressed(:char('?')) { app.shows_help = true }
+    true
+  })
 }
 
 // No key that's used in play closes this, so one that's held down can't skip the score.
@@ -107,28 +125,9 @@ fn dawn_dialog(edit app: App) {
   })
 }
 
-fn take_actions(edit app: App) {
-  for (action, keys) in action_keys {
-    for key in keys {
-      if ui.is_pressed(key) { app.act(action) }
-    }
-  }
-
-  if ui.is_pressed(:char('c')) { app.begin_chase() }
-}
-
-// A gallop key says which way, and any other only withdraws the question.
-fn take_chase_answer(edit app: App) {
-  ui.intercept_keys(event => {
-    :key(key, mods) = event else return false
-    if event is :key(:char('c'), :ctrl) { return false }
-    app.asks_which_way = false
-    for (action, keys) in action_keys {
-      if action is :gallop(way) and keys.has(key) and mods == :plain { app.act(:chase(way)) }
-    }
-
-    true
-  })
+fn board_page(edit app: App) {
+  ui.column(padding: (1, 0), () => board(app))
+  if app.spray_age is not none and ui.every("spray", spray_frame_time) { app.spread_spray() }
 }
 
 fn board(app: App) {
@@ -143,20 +142,19 @@ fn board(app: App) {
   roster.show(app.night)
   ui.column(height: :fixed(2), () => ui.text(app.news))
   ui.row(() => {
-    style = if app.asks_which_way { palette.strong } else { palette.faint }
+    style = if app.showing is :chase_question { palette.strong } else { palette.faint }
     ui.label(key_hints(app), style: style, width: :fill)
     if app.night.is_over() { route_caption(app) }
   })
 }
 
 fn key_hints(app: App) -> Str {
-  if app.asks_to_quit { return quit_hints }
-  if app.asks_which_way {
-    return "Chase which way?   ←↑↓→ chase   any other key cancel"
+  match app.showing {
+    :quit_question(_) => quit_hints
+    :chase_question => "Chase which way?   ←↑↓→ chase   any other key cancel"
+    :page(_) if app.night.is_over() => "n new night   r same night   q quit"
+    :page(_) => "←↑↓→ gallop  Space kick  g graze  b bleat  c chase  Tab routes  ? help  q quit"
   }
-
-  if app.night.is_over() { return "n new night   r same night   q quit" }
-  "←↑↓→ gallop  Space kick  g graze  b bleat  c chase  Tab routes  ? help  q quit"
 }
 
 fn route_caption(app: App) {
