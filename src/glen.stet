@@ -57,6 +57,19 @@ pub fn Flock.fills(self, a: Junction, b: Junction) -> Bool {
   (@from, @to) == (a, b) or (@from, @to) == (b, a)
 }
 
+pub fn Glen.lane_between(self, a: Junction, b: Junction) -> Lane? {
+  @lanes.first_where(lane => lane.joins(a, b))
+}
+
+// The index of the flock that fills the lane between two junctions.
+pub fn Glen.flock_between(self, a: Junction, b: Junction) -> Size? {
+  @flocks.find_where(flock => flock.fills(a, b))
+}
+
+pub fn Glen.flock_in(self, lane: Lane) -> Flock? {
+  @flocks[try @flock_between(lane.ends.0, lane.ends.1)]
+}
+
 // The index of the flock that's following the horse.
 pub fn Glen.follower(self) -> Size? {
   claim match result {
@@ -99,7 +112,7 @@ pub spec fn Glen.is_barred(self, from: Junction, direction: Direction, obstacle:
 
 fn Glen.obstacle_on(self, lane: Lane) -> Obstacle? {
   if lane.gate == :shut { return :shut_gate }
-  flock = try @flocks.first_where(flock => lane.joins(flock.from, flock.to))
+  flock = try @flock_in(lane)
   if flock.mood is :following { :follower } else { :flock }
 }
 
@@ -127,7 +140,7 @@ pub fn Glen.leg_from(self, from: Junction, direction: Direction) -> Leg {
   claim if fails Obstacle(obstacle) { @is_barred(from, direction, obstacle) }
 
   to = grid.neighbor(from, direction) else fail Obstacle.no_lane
-  lane = @lanes.first_where(lane => lane.joins(from, to)) else fail Obstacle.no_lane
+  lane = @lane_between(from, to) else fail Obstacle.no_lane
   if @obstacle_on(lane) is some(obstacle) { fail obstacle }
   Leg { from, to, length: lane.length }
 }

@@ -55,13 +55,18 @@ pub fn after_bleat(glen: Glen, horse: Junction) -> List<Flock> {
 // Returns the index of the first flock that can come to the horse, and the junction that it comes
 // through. Fails with the reason that none can.
 fn called_flock(glen: Glen, horse: Junction) -> (Size, Junction) {
+  // So no flock is in the way of one that's called.
+  proved require not has_flock_beside(glen, horse)
+
   var obstacle = Obstacle.out_of_earshot
   for direction in Direction.all {
     next = grid.neighbor(horse, direction) else continue
+
+    // A bleat only carries along a lane, so with none, a flock at `next` is out of earshot.
+    lane = glen.lane_between(horse, next) else continue
     index = first_flock_beside(glen, next) else continue
     if is_free(glen, horse, next) { return (index, next) }
-    reason = why_shunned(glen, horse, next)
-    if reason is not :no_lane { obstacle = reason }
+    obstacle = why_shunned(glen, lane)
   }
 
   fail obstacle
@@ -146,11 +151,12 @@ pub fn after_chase(glen: Glen, horse: Junction, direction: Direction) -> List<Fl
 
   first = first_flock_beside(glen, horse) else fail Obstacle.no_flock
   next = grid.neighbor(horse, direction) else fail Obstacle.no_lane
+  lane = glen.lane_between(horse, next) else fail Obstacle.no_lane
   var flocks = glen.flocks
   if is_free(glen, horse, next) {
     flocks[glen.follower() else first] = Flock { from: horse, to: next, mood: :dozing }
   } else {
-    index = flock_between(glen, horse, next) else fail why_shunned(glen, horse, next)
+    index = glen.flock_between(horse, next) else fail why_shunned(glen, lane)
     to = way_out(glen, next, direction) else fail Obstacle.nowhere_to_run
     flocks[index] = Flock { from: next, to, mood: :dozing }
   }
@@ -158,9 +164,11 @@ pub fn after_chase(glen: Glen, horse: Junction, direction: Direction) -> List<Fl
   flocks
 }
 
-// Why a way that holds no flock isn't free.
-fn why_shunned(glen: Glen, a: Junction, b: Junction) -> Obstacle {
-  lane = glen.lanes.first_where(lane => lane.joins(a, b)) else return :no_lane
+// Why sheep won't enter a lane, even with no other flock in it.
+fn why_shunned(glen: Glen, lane: Lane) -> Obstacle {
+  // Callers prove this, so a lane with no gate has to be a way into the loch.
+  proved require lane.gate is not none or lane.touches(glen.loch)
+
   if lane.gate is none { :sheep_shun_water } else { :sheep_shun_gates }
 }
 
@@ -240,14 +248,10 @@ pub fn first_flock_beside(glen: Glen, at: Junction) -> Size? {
 
   for direction in Direction.all {
     next = grid.neighbor(at, direction) else continue
-    if flock_between(glen, at, next) is some(index) { return index }
+    if glen.flock_between(at, next) is some(index) { return index }
   }
 
   none
-}
-
-fn flock_between(glen: Glen, a: Junction, b: Junction) -> Size? {
-  glen.flocks.find_where(flock => flock.fills(a, b))
 }
 
 fn is_free(glen: Glen, a: Junction, b: Junction) -> Bool {

@@ -112,7 +112,7 @@ fn draw_line(edit frame: Frame, ends: (Junction, Junction), across: Str, down: S
 
 // A gated lane is always one furlong, so a gate never hides a length.
 fn mark_lane(edit frame: Frame, glen: Glen, lane: Lane) {
-  if glen.flocks.first_where(flock => lane.joins(flock.from, flock.to)) is some(flock) {
+  if glen.flock_in(lane) is some(flock) {
     put_on_lane(edit frame, lane.ends, flock_picture(flock, lane.length), palette.strong)
     return
   }
