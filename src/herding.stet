@@ -1,5 +1,7 @@
-// How the horse works the sheep. Each rule returns the flocks as it leaves them, before any time
-// passes.
+// How the horse works the sheep: by a bleat, a gallop or a chase. Each of these three rules returns
+// the flocks as it leaves them, before any time passes.
+part herding_terms
+
 import ./glen { Flock, Glen, Lane, Obstacle }
 import ./grid { Direction, Junction }
 import ./routes { Leg }
@@ -50,60 +52,6 @@ pub fn after_bleat(glen: Glen, horse: Junction) -> List<Flock> {
   }
 
   flocks
-}
-
-// Returns the index of the first flock that can come to the horse, and the junction that it comes
-// through. Fails with the reason that none can.
-fn called_flock(glen: Glen, horse: Junction) -> (Size, Junction) {
-  // So no flock is in the way of one that's called.
-  proved require not has_flock_beside(glen, horse)
-
-  var obstacle = Obstacle.out_of_earshot
-  for direction in Direction.all {
-    next = grid.neighbor(horse, direction) else continue
-
-    // A bleat only carries along a lane, so with none, a flock at `next` is out of earshot.
-    lane = glen.lane_between(horse, next) else continue
-    index = first_flock_beside(glen, next) else continue
-    if is_free(glen, horse, next) { return (index, next) }
-    obstacle = why_shunned(glen, lane)
-  }
-
-  fail obstacle
-}
-
-// Whether a free lane leads from the horse to `next`, and a flock's lane ends there.
-spec fn can_come_through(glen: Glen, horse: Junction, next: Junction) -> Bool {
-  is_way_out(glen, horse, next) and has_flock_beside(glen, next)
-}
-
-pub spec fn can_call(glen: Glen, horse: Junction) -> Bool {
-  any next: Junction { can_come_through(glen, horse, next) }
-}
-
-spec fn is_first_way_to_come(glen: Glen, horse: Junction, next: Junction) -> Bool {
-  can_come_through(glen, horse, next) and every other: Junction {
-    if can_come_through(glen, horse, other) { rank(horse, next) <= rank(horse, other) }
-  }
-}
-
-// Whether `obstacle` is a true reason for no flock to come.
-pub spec fn is_call_barred(glen: Glen, horse: Junction, obstacle: Obstacle) -> Bool {
-  match obstacle {
-    :out_of_earshot => every lane in glen.lanes { not leads_to_flock(glen, horse, lane) }
-    :sheep_shun_gates => any lane in glen.lanes {
-      leads_to_flock(glen, horse, lane) and lane.gate is not none
-    }
-    :sheep_shun_water => any lane in glen.lanes {
-      leads_to_flock(glen, horse, lane) and lane.touches(glen.loch)
-    }
-    else => false
-  }
-}
-
-spec fn leads_to_flock(glen: Glen, horse: Junction, lane: Lane) -> Bool {
-  next = if lane.ends.0 == horse { lane.ends.1 } else { lane.ends.0 }
-  lane.joins(horse, next) and grid.steps_between(horse, next) == 1 and has_flock_beside(glen, next)
 }
 
 // The follower enters the lane that the horse is taking. If that isn't free, it's let go.
@@ -164,6 +112,26 @@ pub fn after_chase(glen: Glen, horse: Junction, direction: Direction) -> List<Fl
   flocks
 }
 
+// Returns the index of the first flock that can come to the horse, and the junction that it comes
+// through. Fails with the reason that none can.
+fn called_flock(glen: Glen, horse: Junction) -> (Size, Junction) {
+  // So no flock is in the way of one that's called.
+  proved require not has_flock_beside(glen, horse)
+
+  var obstacle = Obstacle.out_of_earshot
+  for direction in Direction.all {
+    next = grid.neighbor(horse, direction) else continue
+
+    // A bleat only carries along a lane, so with none, a flock at `next` is out of earshot.
+    lane = glen.lane_between(horse, next) else continue
+    index = first_flock_beside(glen, next) else continue
+    if is_free(glen, horse, next) { return (index, next) }
+    obstacle = why_shunned(glen, lane)
+  }
+
+  fail obstacle
+}
+
 // Why sheep won't enter a lane, even with no other flock in it.
 fn why_shunned(glen: Glen, lane: Lane) -> Obstacle {
   // Callers prove this, so a lane with no gate has to be a way into the loch.
@@ -172,38 +140,12 @@ fn why_shunned(glen: Glen, lane: Lane) -> Obstacle {
   if lane.gate is none { :sheep_shun_water } else { :sheep_shun_gates }
 }
 
-// Whether there's a flock beside the horse, and the lane this way is free or holds a flock that has
-// somewhere to run.
-pub spec fn can_chase(glen: Glen, horse: Junction, direction: Direction) -> Bool {
-  next = grid.neighbor(horse, direction) else return false
-  holds_flock = any flock in glen.flocks { flock.fills(horse, next) }
-  has_flock_beside(glen, horse)
-    and (is_free(glen, horse, next)
-      or (holds_flock and any to: Junction { is_way_out(glen, next, to) }))
-}
-
-spec fn is_only_change(before: [Flock], after: [Flock], changed: Int) -> Bool {
-  after.size == before.size
-    and every index, flock in before { index == changed or after[index] == flock }
-}
-
-spec fn is_way_out(glen: Glen, at: Junction, to: Junction) -> Bool {
-  grid.steps_between(at, to) == 1 and is_free(glen, at, to)
-}
-
-// Where a neighboring junction comes in the order west, north, south, east.
-spec fn rank(at: Junction, next: Junction) -> Int {
-  if grid.is_step(at, :west, next) { return 1 }
-  if grid.is_step(at, :north, next) { return 2 }
-  if grid.is_step(at, :south, next) { 3 } else { 4 }
-}
-
 // Where a flock that's driven through this junction heads for: straight on if that lane is free, or
 // else along the first that is.
 fn way_out(glen: Glen, at: Junction, straight_on: Direction) -> Junction? {
-  claim if result is some(to) { is_way_out(glen, at, to) }
+  claim if result is some(to) { is_free_way(glen, at, to) }
   claim every other: Junction {
-    if is_way_out(glen, at, other) {
+    if is_free_way(glen, at, other) {
       result is some(to)
         and if grid.is_step(at, straight_on, other) {
           to == other
@@ -218,21 +160,6 @@ fn way_out(glen: Glen, at: Junction, straight_on: Direction) -> Junction? {
   }
 
   none
-}
-
-spec fn is_beside(flock: Flock, at: Junction) -> Bool {
-  (flock.from == at or flock.to == at) and grid.steps_between(flock.from, flock.to) == 1
-}
-
-pub spec fn has_flock_beside(glen: Glen, at: Junction) -> Bool {
-  any flock in glen.flocks { is_beside(flock, at) }
-}
-
-// The end of a flock's lane that isn't `near`.
-fn far_end(flock: Flock, near: Junction) -> Junction {
-  claim if is_beside(flock, near) { flock.fills(near, result) }
-
-  if flock.from == near { flock.to } else { flock.from }
 }
 
 // Returns the flock's index. It looks west, north, south and then east.
@@ -254,6 +181,15 @@ pub fn first_flock_beside(glen: Glen, at: Junction) -> Size? {
   none
 }
 
+// The end of a flock's lane that isn't `near`.
+fn far_end(flock: Flock, near: Junction) -> Junction {
+  claim if is_beside(flock, near) { flock.fills(near, result) }
+
+  if flock.from == near { flock.to } else { flock.from }
+}
+
+// Whether a lane joins these junctions that has no gate and no flock, and isn't a way into the
+// loch.
 fn is_free(glen: Glen, a: Junction, b: Junction) -> Bool {
   claim result
     == (glen.is_on_pasture(Flock { from: a, to: b })
