@@ -162,15 +162,13 @@ pub spec fn is_one_gate_swung(before: [Lane], after: [Lane], at: Junction) -> Bo
   }
 }
 
-// Opens or shuts the gate beside this junction, and returns how it was left.
-pub fn Glen.swing_gate(edit self, at: Junction) -> Gate {
+// Opens or shuts the gate beside this junction.
+pub fn Glen.swing_gate(edit self, at: Junction) {
   claim if succeeds { is_one_gate_swung(old @lanes, @lanes, at) }
 
   edit lane = @lanes.first_where(lane => lane.touches(at) and lane.gate is not none)
     else fail Obstacle.no_gate
-  gate: Gate = if lane.gate == :open { :shut } else { :open }
-  lane.gate = gate
-  gate
+  lane.gate = if lane.gate == :open { :shut } else { :open }
 }
 
 // Sheep keep away from gates, from the water and from other flocks.

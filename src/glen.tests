@@ -8,10 +8,12 @@ test "a lane can be taken from either end" {
 
 test "a shut gate stops the horse and lengthens the route, until it's opened again" {
   var glen = small_glen()
-  expect glen.swing_gate(1) == :shut
+  glen.swing_gate(1)
+  expect glen.lane_between(1, 2)?.gate == :shut
   expect glen.leg_from(1, :east) fails :shut_gate
   expect routes.distance(glen.open_legs(), 1, 2) == 4
-  expect glen.swing_gate(2) == :open
+  glen.swing_gate(2)
+  expect glen.lane_between(1, 2)?.gate == :open
   expect routes.distance(glen.open_legs(), 1, 2) == 1
   expect glen.swing_gate(0) fails :no_gate
 }

@@ -9,13 +9,6 @@ pub type Junction = Int where 0 <= it < junction_count
 
 pub type Direction = west | north | south | east
 
-pub table opposite(direction: Direction) -> Direction {
-  :west  => :east
-  :north => :south
-  :south => :north
-  :east  => :west
-}
-
 pub fn junctions() -> List<Junction> { List.filled_by(junction_count, at => Junction(at)) }
 
 pub fn column(at: Junction) -> Int { at % columns }
@@ -55,6 +48,8 @@ expect neighbor(0, :east) == 1 and neighbor(0, :south) == 9
 expect neighbor(8, :east) is none and neighbor(9, :west) is none and neighbor(3, :north) is none
 
 test "a step can be retraced" {
-  (at, direction) = (each(junctions()), each(Direction.all))
-  if neighbor(at, direction) is some(next) { expect neighbor(next, opposite(direction)) == at }
+  at = each(junctions())
+  (there, back): (Direction, Direction) =
+    each((:west, :east), (:north, :south), (:south, :north), (:east, :west))
+  if neighbor(at, there) is some(next) { expect neighbor(next, back) == at }
 }

@@ -13,19 +13,21 @@ const horse_picture: List<Text> = [
   `  '-'    |      \`,
 ]
 
-const story: List<Text> = [
-  "You are a kelpie. Collect villagers, and get as many as you can into the loch before dawn. Each rider aboard at a splash scores one.",
-  "A turn raises a rider's suspicion by the distance that it adds to their shortest open route. Once it's past their limit, they hop off at the next junction. But nobody blames a horse for going round a shut gate or a flock, and from the shore it's too late to jump.\nLead or chase a flock to close a rider's best route.",
-]
+const aim = "You are a kelpie. Collect villagers, and get as many as you can into the loch before "
+  + "dawn. Each rider aboard at a splash scores one."
+
+const suspicion_rule = "A turn raises a rider's suspicion by the distance that it adds to their "
+  + "shortest open route. Once it's past their limit, they hop off at the next junction. But "
+  + "nobody blames a horse for going round a shut gate or a flock, and from the shore it's too "
+  + "late to jump."
+
+const flock_advice = "Lead or chase a flock to close a rider's best route."
 
 pub fn show() {
   ui.column(width: :fixed(80), gap: 1, padding: (2, 0), () => {
     ui.row(gap: 2, () => {
       ui.column(width: :fixed(20), () => portrait())
-      ui.column(width: :fill, () => {
-        ui.label("A Perfectly Ordinary Horse", style: palette.splash)
-        ui.text(story.join("\n\n"))
-      })
+      ui.column(width: :fill, () => story())
     })
 
     ui.row(() => {
@@ -41,6 +43,15 @@ fn portrait() {
   for line in horse_picture { ui.label(line) }
   ui.label(" ~  ~ ~~~~~~~~~~~ ~ ", style: palette.water)
   ui.label("   ~    ~   ~    ~  ", style: palette.water)
+}
+
+// The page is full, so there's no room for a blank line before the advice.
+fn story() {
+  ui.label("A Perfectly Ordinary Horse", style: palette.splash)
+  ui.text(aim)
+  ui.label("")
+  ui.text(suspicion_rule)
+  ui.text(flock_advice)
 }
 
 fn symbols() {

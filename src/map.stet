@@ -25,7 +25,7 @@ const loch_picture: List<Text> = [
 // `traced` is the slot of the villager whose route is to be shown.
 pub fn draw(edit frame: Frame, night: Night, traced: Size? = none) {
   draw_fields(edit frame, night.glen)
-  draw_loch(edit frame, night.glen.loch, loch_picture)
+  draw_loch(edit frame, night.glen.loch)
   for lane in night.glen.lanes { draw_lane(edit frame, night.glen, lane) }
   if traced is some(slot) { draw_route(edit frame, night, slot) }
   for lane in night.glen.lanes { mark_lane(edit frame, night.glen, lane) }
@@ -79,10 +79,10 @@ fn draw_fields(edit frame: Frame, glen: Glen) {
   }
 }
 
-fn draw_loch(edit frame: Frame, loch: Junction, picture: [Text]) {
+fn draw_loch(edit frame: Frame, loch: Junction) {
   (x, y) = position(loch)
-  for row, line in picture {
-    put_centered(edit frame, x, y - picture.size / 2 + row, line, palette.water)
+  for row, line in loch_picture {
+    put_centered(edit frame, x, y - loch_picture.size / 2 + row, line, palette.water)
   }
 }
 

@@ -234,7 +234,7 @@ pub fn Night.act(edit self, action: Action) {
   minutes = match action {
     :gallop(direction) => @gallop(direction)
     :kick_gate => {
-      _ = @glen.swing_gate(@horse)
+      @glen.swing_gate(@horse)
       1
     }
     :graze => 1

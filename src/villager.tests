@@ -26,7 +26,7 @@ test "suspicion adds up, and a good turn takes none away" {
 
 test "a shut gate makes a detour look innocent" {
   var glen = small_glen()
-  _ = glen.swing_gate(1)
+  glen.swing_gate(1)
   expect rider("Ailsa", kirk(), 0).fate(glen, 1, :south) == (0, :aboard)
 }
 
