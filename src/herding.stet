@@ -99,14 +99,15 @@ pub fn after_chase(glen: Glen, horse: Junction, direction: Direction) -> List<Fl
 
   first = first_flock_beside(glen, horse) else fail Obstacle.no_flock
   next = grid.neighbor(horse, direction) else fail Obstacle.no_lane
-  lane = glen.lane_between(horse, next) else fail Obstacle.no_lane
   var flocks = glen.flocks
   if is_free(glen, horse, next) {
     flocks[glen.follower() else first] = Flock { from: horse, to: next, mood: :dozing }
-  } else {
-    index = glen.flock_between(horse, next) else fail why_shunned(glen, lane)
+  } else if glen.flock_between(horse, next) is some(index) {
     to = way_out(glen, next, direction) else fail Obstacle.nowhere_to_run
     flocks[index] = Flock { from: next, to, mood: :dozing }
+  } else {
+    lane = glen.lane_between(horse, next) else fail Obstacle.no_lane
+    fail why_shunned(glen, lane)
   }
 
   flocks
