@@ -85,18 +85,16 @@ fn journey_as_wished(glen: Glen, wish: Wish, others: [Villager]) -> Journey? {
 
 // The best of the journeys from every vacant junction whose ducking is within reach.
 fn journey_from_anywhere(glen: Glen, horse: Junction, wish: Wish, others: [Villager]) -> Journey? {
-  choices = journeys_within_reach(glen, vacant_junctions(glen, horse, others))
-
-  // There's always one in a night's glen, so `make` doesn't panic there.
-  prove if gates_fall_short(glen) returns false
+  // There's always one in the glen that a night gives to `make`, so that doesn't panic.
+  claim if gates_fall_short(glen) returns false
       and waiting_spots(glen).size == 38
       and others.size <= 5 {
-    not choices.is_empty()
+    result is not none
   } by {
     has_room(glen, horse, others)
   }
 
-  best_of(choices, wish, others)
+  best_of(journeys_within_reach(glen, vacant_junctions(glen, horse, others)), wish, others)
 }
 
 fn journeys_within_reach(glen: Glen, starts: [Junction]) -> List<Journey> {
