@@ -35,7 +35,7 @@ README.md explains the words that these rules use, such as *beside*, *need* and 
 
 ### The sheep
 - A flock may pen the horse in, which must then chase it off or wait for it to leave. When a follower bars a gallop, the news says how to let it go.
-- When a bleat is refused, the news blames the gate or the loch if a flock is just beyond such a lane, and otherwise says that none is within earshot. It blames a shut gate too, since kicking it open wouldn't help.
+- The news says when a flock has come to a call. When a bleat is refused, it blames the gate or the loch if a flock is just beyond such a lane, and otherwise says that none is within earshot. It blames a shut gate too, since kicking it open wouldn't help.
 - A follower that's chased stops following. Chasing another flock leaves the follower as it is. A chased flock faces the way that it ran.
 - If the sheep move during an action, a flock that it has just let go or left behind wanders, and one that it has just chased wakes.
 

@@ -1,12 +1,50 @@
 # A Perfectly Ordinary Horse
 
-A turn-based game for the terminal. You are a kelpie. Give villagers rides, and edge toward the loch along routes that still look like the way to their destinations. Each rider aboard at a splash scores one, and dawn comes in 150 minutes.
+This is a turn-based game for the terminal, about leading people astray without their noticing. You are a kelpie, a water horse of Scottish tales, which lets people climb on its back and then carries them into the loch. This one only wants to give them a ducking.
+
+You gallop through the lanes of a glen, collecting villagers who each name a destination and watch every turn. Edge toward the loch along routes that still look like the way there. Each rider aboard at a splash scores one, and dawn comes in 150 minutes, which only pass when you act. Ten is a good night's work, and twenty is a legend's.
+
+## Running it
+
+You need Stet, and a UTF-8 terminal of at least 80 by 24.
 
     stet build
     tmp/main              # plays a random night
-    tmp/main --night 1    # plays night 1. For a first ducking, press Enter, ← and →
+    tmp/main --night 1    # plays night 1
 
-It needs a UTF-8 terminal of at least 80 by 24.
+## A first ducking
+
+Run `tmp/main --night 1`, and press Enter to close the opening page. You'll see this map:
+
+    A Perfectly Ordinary Horse        Ducked 0   Sheep move in 5   Dawn in 150 min
+     Mill──────•───────(E)───────•────────•      Croft─2────•────────•──[ ]───•
+      │        3                 2        │        │   ,,   │    ,,  │  ,,    2
+      │        │   ♣             │    ,,  │   ,,   │        │        │        │
+      •────────•────────•──────Forge──────•───2────•────────•──[ ]──Kirk─────(A)
+      │       ba2↓      3  ,,   [X]                         │   ,,  baa↓     [X]
+      │   ♣    │        │        │             ♣      ,,    │        │    ,,  │
+     (B)       •───2────•───2────•       (D)───────•────────•───2────•        •
+      2    ~    ~  ~             2        │       [ ]      [ ]       2        2
+      │   ~   ~    ~        ♣    │    ,,  │        │    ♣   │        │        │
+     (C)══════ ♞  ~  ~  •────────•───3────•        •        •───2────•───3──Manse
+      │    ~   ║~   ~  baa↓      │        3        │                 │    ♣   │
+      │  , ~  ~║   ~    │    ♣   │        │        │                 │        │
+      •        •────────•───2────•──[X]───•───────Inn───────•────────•───2────•
+
+You are the `♞`, standing in the loch, and the double lines are its two ways in. Lanes run from junction to junction, and each is one furlong long unless it shows a number. `(A)` to `(E)` are villagers who are waiting for a ride, and the names are the places that they may ask for. `[ ]` is an open gate, `[X]` is a shut one, and `baa↓` and `ba2↓` are flocks of sheep.
+
+Press ← to gallop to `(C)`. The news, near the bottom of the screen, says `Chrissie climbs up: "To the Kirk!"` The table below the map says how far each villager has to go, and what each turn would do to a rider:
+
+      Villager   Bound for   Suspicion/limit  ←        ↑ 2 min  ↓ 1 min  → 1 min
+      Angus      Mill  10    0/8 ○○○○○○○○     waiting at (A)
+      Bridie     Kirk  9     0/3 ○○○          waiting at (B)
+    ♞ Chrissie   Kirk  11    0/1 ○                     +0       +2 off!  SPLASH
+      Duncan     Mill  11    0/7 ○○○○○○○      waiting at (D)
+      Elspeth    Inn   10    0/9 ○○○○○○○○○    waiting at (E)
+
+Chrissie is 11 furlongs from the Kirk, with a suspicion of 0 and a limit of 1. North is the honest way, so it adds nothing. South would add 2, which is past her limit, so she'd hop off. East is the loch, and from its shore it's too late to jump.
+
+Press →. The news says `SPLASH! In went Chrissie, boots and all.` The top line says `Ducked 1`, and you have 148 minutes left to duck some more.
 
 ## How to play
 
@@ -25,22 +63,15 @@ It needs a UTF-8 terminal of at least 80 by 24.
 
 Either way of quitting prints the night's number and score, so you can play that night again with `--night`.
 
+### Suspicion
+
 A turn raises a rider's suspicion by the distance that it adds to their shortest open route. Once it's past their limit, they hop off at the next junction. But they only count lanes that are open, so kick a gate shut or put a flock in the way, and the road to the loch may become the honest one.
-
-A newcomer can be ducked for a suspicion of 11 at most, and their limit is at most 2 under what it takes. That's reckoned without the flocks, and as the gates stand when they come out, unless the gates fall short.
-
-A ducking that needs 11 at most is *within reach*. The gates *fall short* while fewer than half of the 38 junctions where a villager can wait have a ducking within reach. After a kick that leaves them so, the news is "The gate swings. Few folk can be ducked while the gates stand so." Newcomers then come out just as they would if the gates stood as at dusk, so **such a newcomer may need more than 11 until you put the gates back.** Suspicion, routes and the table always go by the gates as they stand.
-
-The table below the map says how far each rider has to go, and what each turn would do to them:
-
-      Villager   Bound for   Suspicion/limit  ←        ↑ 2 min  ↓ 1 min  → 1 min
-    ♞ Chrissie   Kirk  11    0/1 ○                     +0       +2 off!  SPLASH
 
 At dawn no turns are left, so the table forecasts none, and a rider's row says "still aboard, and dry".
 
-Ten is a good night's work, and twenty is a legend's.
-
 ### Working the sheep
+
+Three flocks roam the lanes, and you can use them to close a route.
 
 | On the map | The flock |
 |-|-|
@@ -57,6 +88,12 @@ Each flock closes its lane to you, to riders' routes and to other flocks. A floc
 **A bleat carries one gallop.** A flock is *within earshot* if its lane ends at a junction that's one gallop from you, however long the lanes are, and even if it's dozing or facing away. With no flock beside you, `b` calls one into the lane between you, where it faces you and follows. That lane has to be free, so none comes through a gate or down to the loch. If several can come, it's the first way from you, and then the first flock as seen from that junction. On night 151, `s s b w w` ducks Ewan.
 
 **Chase a flock to close a rider's best route, or to clear your own.** With a flock beside you, press `c` and a direction. If that lane is free, your follower goes into it, or else the first flock beside you does. If it holds a flock, that one runs out of the far end into a free lane: straight on if it can, or else the first. A chased flock dozes, and can be led or chased again. On night 160, `s d c s a w` ducks Eachann.
+
+### Newcomers
+
+When a ride ends, a newcomer comes out to wait at a *vacant* junction, which is a dry one with no place, villager or horse. What a ducking *needs* is the least suspicion that it would raise. A newcomer needs 11 at most, and their limit is from 2 under that need to 4 over it. That's reckoned without the flocks, and as the gates stand when they come out, unless the gates fall short.
+
+A ducking that needs 11 at most is *within reach*. The gates *fall short* while fewer than half of the 38 junctions where a villager can wait have a ducking within reach. After a kick that leaves them so, the news is "The gate swings. Few folk can be ducked while the gates stand so." Newcomers then come out just as they would if the gates stood as at dusk, so **such a newcomer may need more than 11 until you put the gates back.** Suspicion, routes and the table always go by the gates as they stand.
 
 ## What's proved
 
@@ -94,27 +131,39 @@ These hold on every night, whatever the player does, unless the game crashes.
 
 **A fair chance of a ducking** is only partly proved. It rests on the game's own reckoning of the suspicion that a ducking needs, and of the junctions where a villager can wait. Both are only tested.
 - Every newcomer needs 11 at most, and their limit is at most 2 under that need. That's by dusk's gates while the gates fall short, and otherwise by the gates as they stand when they come out.
-- The game would crash if no vacant junction allowed such a newcomer. One always does, given that there are 38 junctions where a villager can wait, which is only tested.
+- The game would crash if no vacant junction allowed such a newcomer. One always does by gates that don't fall short, given that there are 38 junctions where a villager can wait, which is only tested.
 - Each glen passes a check before its night begins, and the game would crash if 100 in a row failed. About one in 160 does. The check is that its gates don't fall short. That it counts the junctions rightly, and asks for half, is only tested, at dusk and after a kick alike.
 
 ## What's only tested
 
-The proofs stop at the rules. They say nothing of the keys or the screen.
+The proofs stop at the rules. They say nothing of the keys or the screen, and all of the following is only tested.
 
-- That each key does its action, and that the map, the table, its forecasts, the route and the name that Tab shows, and the news are true. These are checked at each step of whole nights, and the map and the table cell by cell.
-- That every lane's length can be read off the map, even with a flock in it.
-- That a forecast's color matches its danger, that each villager has a color of their own, which their route shares, and that the horse is in reverse video. Other colors aren't checked.
-- That `q` asks first while a night is under way, and that staying changes nothing.
-- That quitting by any key prints the night's number and score once, and that a signal prints nothing.
-- That `c` asks which way, that only a gallop key answers, and that a refused chase is given the right reason.
-- That news of a flock fits beside the longest news of villagers.
-- That a night's number keeps its game. Four nights with no bleat or chase are compared with their recorded screens.
-- That the bottom line offers only keys that work, and that the table offers no turns at dawn.
-- That the game rightly reckons what a ducking needs, which junctions are vacant, and whether the gates fall short, and that it only replaces a glen whose gates do.
-- That while the gates fall short, newcomers come out just as they would by dusk's gates, and that a kick's news warns of it just then.
-- That a glen has six places, three flocks, some gates and two ways into the loch.
-- That wandering flocks only turn around when they can't go on.
-- How a newcomer's name, junction and destination are chosen, and that their limit is at most 4 over their need.
-- That nothing crashes. Indexes and arithmetic are checked at run time, and so is that nobody acts after dawn.
+**The keys**
+- Each key does its action, which is checked at each step of whole nights.
+- While a night is under way, `q` asks first, and staying changes nothing.
+- Pressing `c` asks which way, and only a gallop key answers.
+- Quitting by any key prints the night's number and score once, and a signal prints nothing.
 
-Whole nights of random play are also compared with a plain model of the rules, including the actions that are refused.
+**The screen**
+- The map, the table, its forecasts, the route and the name that Tab shows, and the news are true. These are checked at each step of whole nights, and the map and the table cell by cell.
+- Every lane's length can be read off the map, even with a flock in it.
+- A refused chase is given the right reason, and news of a flock fits beside the longest news of villagers.
+- The bottom line offers only keys that work, and the table offers no turns at dawn.
+- A forecast's color matches its danger, each villager has a color of their own, which their route shares, and the horse is in reverse video. Other colors aren't checked.
+
+**Newcomers**
+- The game rightly reckons what a ducking needs, which junctions are vacant, and whether the gates fall short.
+- A newcomer's name, junction and destination are chosen as they should be, and their limit is at most 4 over their need.
+- While the gates fall short, newcomers come out just as they would by dusk's gates, and a kick's news warns of it just then.
+
+**The glen and its sheep**
+- A glen has six places, three flocks, some gates and two ways into the loch.
+- A new glen is only replaced if its gates fall short.
+- Wandering flocks only turn around when they can't go on.
+
+**Whole nights**
+- Random play agrees with a plain model of the rules, including the actions that are refused.
+- A night's number keeps its game. Four nights with no bleat or chase are compared with their recorded screens, apart from the bottom line, the length that a flock shows, and the table's turns at dawn. Four glens, and all but one of their first villagers, are recorded too.
+- Nothing crashes. Indexes and arithmetic are checked at run time, and so is that nobody acts after dawn.
+
+To check the proofs, run `stet prove`, and to run the tests, `stet test --scripts`. AGENTS.md says where things are in the code, and NOTES.md has the finer rules.

@@ -14,6 +14,19 @@ test "a rider names a destination, and a splash scores" {
   expect play(1, "ad").shows("Ducked 1   Sheep move in 3   Dawn in 148 min")
 }
 
+const readme: [u8] = embed "../README.md"
+
+test "README.md's first ducking runs as shown" {
+  page = trimmed_lines(readme.utf8_lossy()).join("\n")
+  var game = play(1)
+  expect page.contains(([game.screen().heading()] + game.screen().map()).join("\n"))
+  game.press(:left)
+  expect page.contains(game.screen().table().join("\n"))
+  expect page.contains("`{game.screen().news()}`")
+  game.press(:right)
+  expect page.contains("`{game.screen().news()}`")
+}
+
 test "the arrows, WASD and HJKL all steer" {
   expect play(1, each("\x1b[D\x1b[C\x1b[B\x1b[A", "hljk")).screen() == play(1, "adsw").screen()
   expect play(1, "adsw").shows("Dawn in 146 min")
