@@ -116,7 +116,7 @@ pub fn after_chase(glen: Glen, horse: Junction, direction: Direction) -> List<Fl
 // Returns the index of the first flock that can come to the horse, and the junction that it comes
 // through. Fails with the reason that none can.
 fn called_flock(glen: Glen, horse: Junction) -> (Size, Junction) {
-  // So no flock is in the way of one that's called.
+  // With none beside the horse, only a gate or the loch can bar a flock that's called.
   proved require not has_flock_beside(glen, horse)
 
   var obstacle = Obstacle.out_of_earshot
@@ -196,5 +196,6 @@ fn is_free(glen: Glen, a: Junction, b: Junction) -> Bool {
     == (glen.is_on_pasture(Flock { from: a, to: b })
       and every flock in glen.flocks { not flock.fills(a, b) })
 
+  // This tries every lane, so that the claim holds even if two were to join these junctions.
   glen.lanes.any(lane => lane.joins(a, b) and glen.suits_flock(lane))
 }

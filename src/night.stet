@@ -290,7 +290,7 @@ fn Night.pass_time(edit self, minutes: Length) {
 fn Night.replace_villagers(edit self, is_replaced: [Bool]) {
   for slot in 0..@villagers.size {
     if is_replaced[slot] {
-      // Gates that fall short would crowd newcomers into the few fair junctions that are left.
+      // Gates that fall short would crowd newcomers into the few junctions left within reach.
       glen = if @gates_fall_short() { @dusk } else { @glen }
       @villagers[slot] = newcomers.make(slot, glen, @horse, @villagers, edit @rng)
     }
